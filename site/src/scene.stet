@@ -1,0 +1,100 @@
+// The loop of stems at one beat: where the ant is, how full the aphids are, and what's sticky.
+// A scene has no running totals, so two moments of a game can be equal. That's what a round is.
+import ./aphid { Aphid, Place, capacity, place_count }
+import ./tally { Tally }
+
+// A sticky place slows the ant this many times before her feet have worn it away.
+pub const sticky_crossings = 2
+
+pub data Ant {
+  place: Place = 0,
+  beats_here: Int = 0,
+  is_wading: Bool = false,
+  has_milked: Bool = false,
+}
+
+// How many beats she spends on her place. Milking adds one, and so does wading through honeydew.
+pub fn Ant.stay(self) -> Int {
+  1 + (if @has_milked { 1 } else { 0 }) + (if @is_wading { 1 } else { 0 })
+}
+
+pub type Scene {
+  // The aphids are in the order in which they came.
+  pub readonly aphids: List<Aphid>,
+  // For each place, this is how many more crossings it will slow.
+  pub readonly stickiness: [Int; place_count],
+  pub readonly ant: Ant,
+}
+
+// The start of a day, with the ant at her nest, the stems clean and every aphid empty.
+pub fn Scene.new(herd: [Aphid]) -> Scene {
+  claim result.drops_held() == 0
+
+  Scene { aphids: herd.map(aphid => aphid.emptied()), stickiness: [0; place_count], ant: Ant {} }
+}
+
+// Who lives here: each aphid's place and filling time, without her drops.
+pub fn Scene.herd(self) -> List<Aphid> { @aphids.map(aphid => aphid.emptied()) }
+
+pub fn Scene.drops_held(self) -> Int { @aphids.sum(aphid => aphid.drops()) }
+
+// The index of the aphid whom a press would milk. The ant milks each just once as she goes by.
+pub fn Scene.within_reach(self) -> Int? {
+  if @ant.has_milked { return none }
+  @aphids.find_where(aphid => aphid.place == @ant.place)
+}
+
+// Milks the aphid beside the ant, if there is one.
+pub fn Scene.milk(edit self) -> Tally {
+  claim @herd() == old @herd()
+  claim result == Tally { collected: old @drops_held() - @drops_held() }
+  claim if old @within_reach() is some(index) {
+    @aphids[index].age == 0 and @ant.stay() == old @ant.stay() + 1
+  } else {
+    identical(self, old self)
+  }
+
+  // No other aphid is touched.
+  claim every i, aphid in old @aphids { aphid.place == @ant.place or @aphids[i] == aphid }
+
+  index = @within_reach() else return Tally {}
+  collected = @aphids[index].drops()
+  @aphids[index] = @aphids[index].emptied()
+  @ant.has_milked = true
+  Tally { collected }
+}
+
+// Lets one beat pass.
+pub fn Scene.tick(edit self) -> Tally {
+  claim @herd() == old @herd()
+  claim @drops_held() == old @drops_held() + result.made - result.spilled
+  claim result.made >= 0 and result.collected == 0
+
+  // Drops are spilled by the aphids who were full already, and by no others.
+  claim result.spilled == capacity * (old @aphids).count(aphid => aphid.is_full())
+
+  made = @aphids.sum(aphid => aphid.drops_forming())
+  spilled = @aphids.sum(aphid => aphid.drops_spilling())
+  @move_ant()
+  for aphid in @aphids {
+    if aphid.is_full() { @stickiness[aphid.splash_place()] = sticky_crossings }
+  }
+
+  @aphids = @aphids.map(aphid => aphid.older())
+  Tally { made, spilled }
+}
+
+fn Scene.move_ant(edit self) {
+  if @ant.beats_here + 1 < @ant.stay() {
+    @ant.beats_here += 1
+    return
+  }
+
+  place = (@ant.place + 1) % place_count
+  is_wading = @stickiness[place] > 0
+  if is_wading { @stickiness[place] -= 1 }
+  @ant = Ant { place, is_wading }
+}
+
+// Whether the ant has just come to her nest, where one lap ends and the next begins.
+pub fn Scene.is_at_nest(self) -> Bool { @ant.place == 0 }

@@ -1,0 +1,10 @@
+// Counts of drops, for one beat or for a whole game.
+pub data Tally { made: Int = 0, collected: Int = 0, spilled: Int = 0 }
+
+pub fn Tally.plus(self, other: Tally) -> Tally {
+  Tally {
+    made: @made + other.made,
+    collected: @collected + other.collected,
+    spilled: @spilled + other.spilled,
+  }
+}
