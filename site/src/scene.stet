@@ -6,9 +6,12 @@ import ./tally { Tally }
 // A sticky place slows the ant this many times before her feet have worn it away.
 pub const sticky_crossings = 2
 
+// The ant is never on one place for more than three beats.
+pub type Dwell = Int where 0 <= it < 3
+
 pub data Ant {
   place: Place = 0,
-  beats_here: Int = 0,
+  beats_here: Dwell = 0,
   is_wading: Bool = false,
   has_milked: Bool = false,
 }

@@ -1,0 +1,96 @@
+// A round is a routine of a few laps that the ant repeats. This file decides whether a round can
+// be kept, by rehearsing it under the very rules that the player plays by.
+import ./aphid { Place, place_count }
+import ./scene { Scene }
+
+// Each lap lists the places where the ant stops.
+pub data Round { laps: List<List<Place>> } where laps.size >= 1
+
+// How many beats the round takes on clean stems.
+pub fn Round.beats(self) -> Int { @laps.sum(stops => place_count + stops.size) }
+
+// The stops of a lap, counted from 0, when the round is walked over and over.
+pub fn Round.stops(self, lap: Size) -> read List<Place> { @laps[lap % @laps.size] }
+
+// An ant who follows a round without a slip.
+pub data Rehearsal { scene: Scene, lap: Size = 0, has_spilled: Bool = false }
+
+// She milks if the round says so, and then one beat passes.
+pub fn Rehearsal.next(self, round: Round) -> Rehearsal {
+  var scene = copy @scene
+  if round.stops(@lap).has(scene.ant.place) { _ = scene.milk() }
+  spilled = scene.tick().spilled
+  lap = if scene.is_at_nest() { (@lap + 1) % round.laps.size } else { @lap }
+  Rehearsal { scene, lap, has_spilled: @has_spilled or spilled > 0 }
+}
+
+// Where a rehearsal stands after any number of beats.
+spec fn after(start: Rehearsal, round: Round, beats: Int) -> Rehearsal {
+  if beats <= 0 { start } else { after(start, round, beats - 1).next(round) }
+}
+
+// An ant who follows the round from this scene never sees a spill, however long she walks.
+pub spec fn never_spills(scene: Scene, round: Round) -> Bool {
+  every beats: Int { not after(Rehearsal { scene }, round, beats).has_spilled }
+}
+
+pub fn Rehearsal.later(self, round: Round, beats: Int) -> Rehearsal {
+  claim result == after(self, round, beats)
+
+  var rehearsal = self
+  for beat in 0..beats {
+    invariant rehearsal == after(self, round, beat)
+
+    rehearsal = rehearsal.next(round)
+  }
+
+  rehearsal
+}
+
+// Rehearses the round twice. If nothing spills, and the second time ends just as the first did,
+// then so will every time after that.
+pub fn can_keep(scene: Scene, round: Round) -> Bool {
+  claim if result { never_spills(scene, round) }
+
+  start = Rehearsal { scene }
+  once = start.later(round, round.beats())
+  twice = once.later(round, round.beats())
+  if once.has_spilled or twice != once { return false }
+
+  proof beats_add_up(start, round, round.beats(), round.beats())
+  prove every beats: Int { not after(start, round, beats).has_spilled } by {
+    a_cycle_never_spills(start, round, round.beats(), beats)
+  }
+
+  true
+}
+
+proof fn beats_add_up(start: Rehearsal, round: Round, first: Int, second: Int) {
+  require first >= 0 and second >= 0
+  claim after(after(start, round, first), round, second) == after(start, round, first + second)
+
+  if second > 0 { beats_add_up(start, round, first, second - 1) }
+}
+
+proof fn a_spill_is_remembered(start: Rehearsal, round: Round, early: Int, late: Int) {
+  require early <= late and after(start, round, early).has_spilled
+  claim after(start, round, late).has_spilled
+  decreases late - early
+
+  if early < late { a_spill_is_remembered(start, round, early, late - 1) }
+}
+
+// Every beat past the second time round is the same as the beat one round before it.
+proof fn a_cycle_never_spills(start: Rehearsal, round: Round, period: Int, beats: Int) {
+  require period > 0 and after(start, round, period) == after(start, round, 2 * period)
+  require not after(start, round, period).has_spilled
+  claim not after(start, round, beats).has_spilled
+
+  if beats > 2 * period {
+    beats_add_up(start, round, period, beats - 2 * period)
+    beats_add_up(start, round, 2 * period, beats - 2 * period)
+    a_cycle_never_spills(start, round, period, beats - period)
+  } else if after(start, round, beats).has_spilled {
+    a_spill_is_remembered(start, round, beats, 2 * period)
+  }
+}
