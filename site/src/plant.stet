@@ -33,7 +33,7 @@ pub fn Plant.bring_aphid(self, edit garden: Garden, seed: Int) -> Bool {
   filling_time = rng.between(least, greatest)
   for place in places_to_try(herd, edit rng) {
     newcomer = Aphid(place, filling_time)
-    round = find_round(herd + [newcomer]) else continue
+    round = find_round(garden.scene.herd() + [newcomer]) else continue
     if garden.welcome(newcomer, round) { return true }
   }
 

@@ -1,0 +1,72 @@
+// What the ant has done today, lap by lap, and the round that can be read from it.
+import ./aphid { Place, place_count }
+import ./round { Round, can_keep, never_spills }
+import ./scene { Scene }
+
+// The longest routine that the page looks for.
+pub const most_laps = 6
+
+// The places where the ant stopped, the places of the aphids who spilled, and how often she waded.
+pub data Lap { stops: List<Place> = [], spills: List<Place> = [], wades: Int = 0 }
+
+pub fn Lap.beats(self) -> Int { place_count + @stops.size + @wades }
+
+pub fn Lap.is_clean(self) -> Bool { @spills.is_empty() and @wades == 0 }
+
+// A round that would hold, starting with the next lap. It's kept once `laps_to_go` more laps have
+// followed it, because the player has then walked it twice running.
+pub data Draft { round: Round, laps_to_go: Int }
+
+// Of the rounds in the latest laps, the one that's nearest to being kept.
+pub fn best_draft(laps: [Lap], scene: Scene) -> Draft? {
+  claim if result is some(draft) { is_sound(draft, laps, scene) }
+
+  var best: Draft? = none
+  for length in 1..=min(most_laps, laps.size) {
+    invariant if best is some(draft) { is_sound(draft, laps, scene) }
+
+    draft = draft_of_length(laps, length, scene) else continue
+    if best is some(other) and other.laps_to_go <= draft.laps_to_go { continue }
+    best = draft
+  }
+
+  best
+}
+
+// The round never spills from here on. If it counts as kept, the latest laps are that round twice
+// over, and all of them were clean.
+spec fn is_sound(draft: Draft, laps: [Lap], scene: Scene) -> Bool {
+  length = draft.round.laps.size
+  never_spills(scene, draft.round)
+    and (draft.laps_to_go != 0
+      or (laps.size >= 2 * length and every i in 0..length {
+        first = laps[laps.size - 2 * length + i]
+        second = laps[laps.size - length + i]
+        first == second and second.is_clean() and second.stops == draft.round.laps[i]
+      }))
+}
+
+fn draft_of_length(laps: [Lap], length: Int, scene: Scene) -> Draft? {
+  require 1 <= length <= laps.size
+  claim if result is some(draft) { is_sound(draft, laps, scene) }
+
+  latest = laps[laps.size - length..]
+  round = Round { laps: latest.map(lap => lap.stops) }
+  if not latest.all(lap => lap.is_clean()) or not can_keep(scene, round) { return none }
+  Draft { round, laps_to_go: length - repeats(laps, length) }
+}
+
+// How many of the latest laps were the same as the lap one round earlier, up to a whole round.
+fn repeats(laps: [Lap], length: Int) -> Int {
+  require 1 <= length <= laps.size
+  claim 0 <= result <= length and result + length <= laps.size
+  claim every i in laps.size - result..laps.size { laps[i] == laps[i - length] }
+
+  var count = 0
+  for i in reverse max(length, laps.size - length)..laps.size {
+    if laps[i] != laps[i - length] { break }
+    count += 1
+  }
+
+  count
+}
