@@ -1,0 +1,2 @@
+header { display: flex; flex-wrap: wrap; align-items: center; gap: 0.25rem 1.5rem; padding: 0.7rem 1.5rem }
+h1 { margin: 0; font: italic 700 1.6rem var(--font-heading) }
