@@ -1,24 +1,24 @@
-import test_tabs { css, open_tab, role, wait }
-import ./helpers { ant_position, drop_counts, wait_beats }
+import test_tabs { css, role, wait }
+import ./helpers { advice, ant_position, drop_counts, open_game, wait_beats, walk_to }
 
 with test_tabs
 
 test "the ant waits at her nest until she's told to walk, and then crosses a place a beat" {
-  tab = open_tab("/")
+  tab = open_game()
   wait(3s)
   expect ant_position(tab) == 0.0
-  tab.click("Walk")
+  tab.press("space")
   wait_beats(5)
   expect 4.9 < ant_position(tab) < 5.1
 }
 
 test "a press beside Pip restarts her filling, and holds the ant up for a beat" {
-  tab = open_tab("/")
-  tab.click("Walk")
+  tab = open_game()
+  tab.press("space")
   wait_beats(14)
   expect tab.texts(css(".dye-0 .beats-left")) == ["1"] and tab.count(css(".dye-0 .drop")) == 4
   expect tab.count(css(".dye-0.within-reach")) == 1
-  tab.click("Milk")
+  tab.press("space")
   expect tab.texts(css(".dye-0 .beats-left")) == ["15"] and tab.count(css(".dye-0 .drop")) == 0
   expect drop_counts(tab)[0] == "4"
   wait_beats(3)
@@ -26,7 +26,7 @@ test "a press beside Pip restarts her filling, and holds the ant up for a beat" 
 }
 
 test "a double click on the picture milks once, and a press between aphids costs nothing" {
-  tab = open_tab("/")
+  tab = open_game()
   tab.click("Walk")
   wait_beats(1)
   tab.click("Milk")
@@ -37,11 +37,51 @@ test "a double click on the picture milks once, and a press between aphids costs
 }
 
 test "a pause stops the ant and the filling, and the press that ends it doesn't milk" {
-  tab = open_tab("/")
+  tab = open_game()
   tab.click("Walk")
   wait_beats(2)
   tab.click("Pause")
   wait(20s)
   tab.click("Walk")
   expect tab.texts(css(".dye-0 .beats-left")) == ["13"] and 1.9 < ant_position(tab) < 2.1
+}
+
+test "a missed aphid is flagged, spills, and leaves a puddle that slows the ant" {
+  tab = open_game()
+  tab.press("space")
+  wait_beats(14)
+  expect tab.count(css(".dye-0.is-due")) == 1
+  wait_beats(1)
+  expect tab.count(css(".dye-0.is-late")) == 1 and tab.count(css(".puddle")) == 0
+  wait_beats(1)
+  expect advice(tab).starts_with("Pip spilled.") and drop_counts(tab)[1] == "5"
+  expect tab.attribute(css(".puddle"), "transform") == "rotate(210.00) translate(0 -228) scale(1)"
+  walk_to(tab, 2)
+  tab.press("space")
+  expect tab.texts(css(".hub text")) == ["Lap 3", "14 of 15 beats"]
+  expect [".token", ".token.stop", ".token.wade"].map(kind => tab.count(css(kind))) == [3, 1, 1]
+}
+
+test "the rain washes the stems, counts the herd's drops as spilled, and waits for a press" {
+  tab = open_game()
+  tab.press("space")
+  wait_beats(17)
+  expect drop_counts(tab) == ["0", "5", "2", "7"]
+  tab.click("Call the rain")
+  tab.click("Call the rain")
+  wait(5s)
+  expect drop_counts(tab) == ["0", "7", "0", "7"]
+  expect tab.count(css(".puddle")) == 0 and ant_position(tab) == 0.0 and tab.is_focused("Walk")
+}
+
+test "the knots of a shown round go one by one as it's followed, and all at once if it isn't" {
+  tab = open_game()
+  tab.click("Show me a round")
+  expect advice(tab).contains("for 2 more laps") and tab.count(css(".knot")) == 2
+  tab.press("space")
+  walk_to(tab, 2)
+  tab.press("space")
+  expect tab.count(css(".knot")) == 1
+  walk_to(tab, 0)
+  expect tab.count(css(".knot")) == 0 and advice(tab).ends_with("time to milk everyone.")
 }

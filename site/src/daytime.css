@@ -10,6 +10,30 @@
 .stage.walking { touch-action: none }
 .panel { display: grid; gap: 0.9rem }
 
+.news h2 { margin: 0 0 0.2rem; font: 700 1.6rem var(--font-heading) }
+.news small { font-size: 1rem; font-weight: 400 }
+.news p { margin: 0 }
+
+/* The advice has room for its longest sentence, so that the button never moves under a finger. */
+.advice {
+  display: flex;
+  align-items: center;
+  min-height: 4.9rem;
+  margin: 0;
+  padding: 0.4rem 0.9rem;
+  border-radius: 0.8rem;
+  background: #e9e9c2;
+  line-height: 1.35;
+  transition: background 0.3s;
+}
+.tone-hopeful { background: #ffe39a }
+.tone-worried { background: #f7d3c4 }
+
+.fresh-starts { display: grid; grid-template-columns: 1fr 1fr; gap: 0.3rem 0.5rem }
+.fresh-starts small { grid-column: span 2; text-align: center; font-size: 0.75rem }
+button { background: #ebe1c4 }
+button:hover { filter: brightness(0.96) }
+
 .buttons { display: flex; gap: 0.5rem }
 .buttons button { height: 3.4rem; min-width: 3.4rem; border-radius: 1rem; touch-action: manipulation }
 .press {
@@ -21,7 +45,7 @@
   font: 700 1.4rem var(--font-heading);
   user-select: none;
 }
-.press:active { translate: 0 3px; box-shadow: none }
+.press:active { box-shadow: inset 0 3px 0 var(--honey-dark) }
 
 .drop-counts { display: grid; grid-template-columns: repeat(4, 1fr); gap: 0; margin: 0; text-align: center }
 .drop-counts div { position: relative; display: flex; flex-direction: column-reverse }
@@ -33,4 +57,6 @@
 @media (max-width: 52rem) and (orientation: portrait) {
   .daytime { grid-template-columns: minmax(0, 38rem); gap: 0.5rem; padding: 0 0.5rem 2rem }
   .panel { padding: 0 0.5rem }
+  .buttons { order: -2 }
+  .advice { order: -1 }
 }

@@ -1,6 +1,8 @@
 // The screen on which the game is played.
 import icons { Icon }
+import ./advice { advice, morning_news }
 import ./garden { Garden }
+import ./hub { Invitation, LapMeter }
 import ./picture { Picture }
 import ./play
 
@@ -8,17 +10,58 @@ pub view Daytime() {
   <div class="daytime">
     <div class="stage" class.walking={play.is_walking}>
       <Picture
-        plant={play.season.plant}
-        scene={play.season.garden.scene}
+        season={play.season}
         pose={play.pose}
         fraction={play.fraction}
         on.pointerdown={if event.button == 0 { play.press() }}
-      />
+      >
+        if play.is_walking {
+          <LapMeter season={play.season}/>
+        } else {
+          <Invitation
+            heading={if play.has_set_out { "Paused" } else { "Day {play.season.day()}" }}
+          />
+        }
+      </Picture>
     </div>
     <div class="panel">
+      <News/>
       <Buttons/>
       <DropCounts garden={play.season.garden}/>
+      <FreshStarts/>
     </div>
+  </div>
+}
+
+view News() {
+  live current = advice(play.season)
+
+  <section class="news">
+    <h2>"Day {play.season.day()} " <small>"of {play.season.plant.day_count()}"</small></h2>
+    <p>{morning_news(play.season)}</p>
+  </section>
+  <p class="advice tone-{@current.tone.name}" role="status">{@current.text}</p>
+}
+
+view FreshStarts() {
+  <div class="fresh-starts">
+    <button
+      on.click={
+        play.rain()
+        Window.focus("press")
+      }
+    >
+      <Icon name={icons.cloud_rain}/>"Call the rain"
+    </button>
+    <button
+      on.click={
+        play.show_round()
+        Window.focus("press")
+      }
+    >
+      <Icon name={icons.lightbulb}/>"Show me a round"
+    </button>
+    <small>"Either starts the day over on clean stems, and spills what the aphids hold."</small>
   </div>
 }
 

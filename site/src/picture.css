@@ -10,8 +10,14 @@ text { text-anchor: middle }
 
 .tag { fill: var(--ink) }
 .tag rect { fill: #fffdf4; stroke: var(--dye); stroke-width: 2; transition: fill 0.2s }
+.is-due .tag rect { fill: var(--honey); stroke-width: 4 }
+.is-late .tag { fill: white }
+.is-late .tag rect { fill: var(--alarm); stroke: var(--alarm) }
 .name { font: italic 17px var(--font-heading) }
 .beats-left { font-size: 25px; font-weight: 700; font-variant-numeric: tabular-nums }
 
 .puddle { fill: #eda31fd9; stroke: var(--honey-dark); stroke-width: 1.5 }
 .gloss { fill: none; stroke: #fff6d2; stroke-width: 3; stroke-linecap: round }
+
+.knot path { fill: var(--honey); stroke: var(--ink); stroke-width: 3; stroke-linejoin: round }
+.knot circle { fill: var(--ink) }

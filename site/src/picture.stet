@@ -1,43 +1,60 @@
 // The garden, as it's drawn while the game is played.
 import ./aphid { Aphid }
 import ./creatures { AntFigure, AphidFigure }
+import ./forecast { Urgency, urgency }
 import ./geometry { Pose, along, upright }
 import ./names { name }
-import ./plant { Plant }
-import ./scene { Scene }
 import ./scenery { Leaf, Scenery }
+import ./season { Season }
 
 // How far outside the stem an aphid sits.
 const perch = 62.0
 
-// `fraction` is how much of the current beat has gone.
-pub view Picture(plant: Plant, scene: Scene, pose: Pose, fraction: F64, ...svg) {
+// `fraction` is how much of the current beat has gone. The children are drawn over the rest.
+pub view Picture(season: Season, pose: Pose, fraction: F64, children: view(), ...svg) {
+  live scene = season.garden.scene
+  live guide = season.guide()
+
   <svg class="picture" viewBox="-400 -400 800 800" role="img" aria-label="The ant's loop" ...>
-    <Scenery plant={plant}/>
-    for place, crossings in scene.stickiness key place {
+    <Scenery plant={season.plant}/>
+    for place, crossings in @scene.stickiness key place {
       if crossings > 0 { <Puddle place={place} crossings={crossings}/> }
     }
-    for index, aphid in scene.aphids key index {
+    for index, aphid in @scene.aphids key index {
+      // A guide is exact, so the rough forecast gives way to it.
       <Resident
         index={index}
         aphid={aphid}
         fraction={fraction}
-        is_within_reach={scene.within_reach() == index}
+        urgency={if @guide is none { urgency(@scene, aphid) } else { :calm }}
+        is_within_reach={@scene.within_reach() == index}
       />
+    }
+    for place in @guide?.stops else [] {
+      if not season.lap.stops.has(place) { <Knot place={place}/> }
     }
     <g class="ant" class.stroking={pose.is_stroking} transform={along(pose.position)}>
       <g class="ant-turn"><AntFigure distance={pose.position}/></g>
     </g>
+    children()
   </svg>
 }
 
-view Resident(index: Int, aphid: Aphid, fraction: F64, is_within_reach: Bool) {
+// A mark on the stem where the guide says to stop.
+view Knot(place: Int) {
+  <g class="knot" transform={along(F64(place), outward: -40.0)}>
+    <path d="M0 -26L19 0L0 20L-19 0Z"/>
+    <circle r="4.5"/>
+  </g>
+}
+
+view Resident(index: Int, aphid: Aphid, fraction: F64, urgency: Urgency, is_within_reach: Bool) {
   live position = F64(aphid.place)
 
   // The ring closes at the instant when she would spill.
   live fullness = (F64(aphid.age) + fraction) / F64(aphid.filling_time + 1)
 
-  <g class="aphid dye-{index}" class.within-reach={is_within_reach}>
+  <g class="aphid dye-{index} is-{urgency.name}" class.within-reach={is_within_reach}>
     <g transform={along(@position)}>
       <Leaf transform="translate(0 -6) scale(1.32 1.08)"/>
     </g>

@@ -9,6 +9,7 @@ const halfway = 0.5
 
 pub var season = Season(:bean, Random.below(1_000_000))
 pub var is_walking = false
+pub var has_set_out = false
 
 // How much of the current beat has gone, from 0 to 1.
 pub var fraction = halfway
@@ -50,6 +51,7 @@ task pause_when_away {
 pub fn press() {
   if not @is_walking {
     @is_walking = true
+    @has_set_out = true
     return
   }
 
@@ -57,3 +59,19 @@ pub fn press() {
 }
 
 pub fn pause() { @is_walking = false }
+
+pub fn rain() {
+  @season.rain()
+  wait_at_nest()
+}
+
+pub fn show_round() {
+  @season.show_round()
+  wait_at_nest()
+}
+
+fn wait_at_nest() {
+  @is_walking = false
+  @has_set_out = false
+  @fraction = halfway
+}

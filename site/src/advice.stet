@@ -1,0 +1,56 @@
+// What the page tells the player during the day.
+import ./aphid { place_count }
+import ./forecast { longest_lap, spare_beats }
+import ./names { name }
+import ./season { Season }
+
+// Who has come today, and what the page has verified.
+pub fn morning_news(season: Season) -> Text {
+  aphids = season.garden.scene.aphids
+  laps = season.garden.known_round.laps.size.with_noun("lap", "laps")
+  promise = "A round of {laps} can keep all {aphids.size} from spilling."
+  if season.day() == 1 {
+    return "Milk each aphid before her count runs out. {promise} Find a round, and walk it twice."
+  }
+
+  newest = aphids.size - 1
+  "{name(newest)} has joined the herd, and fills in {aphids[newest].filling_time} beats. {promise}"
+}
+
+pub type Tone = plain | hopeful | worried
+
+pub data Advice { tone: Tone, text: Text }
+
+pub fn advice(season: Season) -> Advice {
+  if season.guide() is some(guide) {
+    laps = guide.laps_to_go.with_noun("more lap", "more laps")
+    return Advice {
+      tone: :hopeful,
+      text: "This round will hold. Stop at just the gold knots for {laps} to keep it.",
+    }
+  }
+
+  if latest_to_spill(season) is some(index) {
+    return Advice {
+      tone: :worried,
+      text: "{name(index)} spilled. The sticky place costs a beat on each of the next two crossings.",
+    }
+  }
+
+  Advice { tone: :plain, text: arithmetic(season) }
+}
+
+// The aphid who spilled last, if that was on this lap or the one before.
+fn latest_to_spill(season: Season) -> Int? {
+  place = try (season.lap.spills.last() else season.laps.last()?.spills.last())
+  season.garden.scene.aphids.find_where(aphid => aphid.place == place)
+}
+
+fn arithmetic(season: Season) -> Text {
+  scene = season.garden.scene
+  stops = spare_beats(scene)
+  sum =
+    "A lap is {place_count} beats, plus one for each stop. {name(0)} fills in {longest_lap(scene)},"
+  if scene.aphids.size <= stops { return "{sum} so there's time to milk everyone." }
+  "{sum} so only {stops} stops fit, and the slow ones must take turns."
+}

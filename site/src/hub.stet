@@ -1,0 +1,45 @@
+// The middle of the loop, which shows how much of the lap's time has been spent.
+import ./forecast { longest_lap, spare_beats }
+import ./season { Season }
+
+const token_gap = 38
+
+pub view LapMeter(season: Season) {
+  live spare = spare_beats(season.garden.scene)
+  live stops = season.lap.stops.size
+  live spent = @stops + season.lap.wades
+  live tokens = max(@spare, @spent)
+
+  <g class="hub" class.overlong={@spent > @spare}>
+    <text class="heading" y="-34">"Lap {season.laps.size + 1}"</text>
+    // There's a token for each beat that the lap has to spare, and for each that it has gone over.
+    <g transform="scale({min(1.0, 7.0 / F64(@tokens))})">
+      for token in 0..@tokens {
+        <circle
+          class="token"
+          class.stop={token < @stops}
+          class.wade={@stops <= token < @spent}
+          class.excess={token >= @spare}
+          cx={token_gap * token - token_gap * (@tokens - 1) / 2}
+          cy="6"
+          r="13"
+        />
+      }
+    </g>
+    <text class="detail" y="58">
+      "{season.lap.beats()} of {longest_lap(season.garden.scene)} beats"
+    </text>
+    if season.guide() is some(guide) {
+      <text class="to-go" y="96">"{guide.laps_to_go.with_noun("lap", "laps")} to go"</text>
+    }
+  </g>
+}
+
+pub view Invitation(heading: Str) {
+  <g class="hub">
+    <text class="heading" y="-34">{heading}</text>
+    <text class="detail" y="14">"Press to set her walking."</text>
+    <text class="detail" y="46">"Press again beside an aphid"</text>
+    <text class="detail" y="78">"to milk."</text>
+  </g>
+}
