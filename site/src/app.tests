@@ -85,3 +85,24 @@ test "the knots of a shown round go one by one as it's followed, and all at once
   walk_to(tab, 0)
   expect tab.count(css(".knot")) == 0 and advice(tab).ends_with("time to milk everyone.")
 }
+
+test "the loom shows each lap's stops, spills and length, and keeps to the latest eight" {
+  tab = open_game()
+  tab.press("space")
+  walk_to(tab, 2)
+  tab.press("space")
+
+  // Pip is milked on beat 2 and spills on beat 18, so the third lap has a sticky place.
+  wait_beats(37)
+  expect tab.texts(css(".weft .beats")) == ["13", "12", "13"]
+  expect tab.count(css(".weft .stop")) == 1
+  expect tab.count(css("[data-lap='1'] [data-row='0'] .stop")) == 1
+  expect tab.count(css("[data-lap='1'] .spill")) == 0
+  expect tab.count(css("[data-lap='2'] [data-row='0'] .spill")) == 1
+  for _ in 0..5 {
+    wait_beats(2)
+    walk_to(tab, 0)
+  }
+
+  expect tab.texts(css(".weft .caption")) == ["2", "3", "4", "5", "6", "7", "8", "9"]
+}

@@ -3,6 +3,7 @@ import icons { Icon }
 import ./advice { advice, morning_news }
 import ./garden { Garden }
 import ./hub { Invitation, LapMeter }
+import ./loom { Loom }
 import ./picture { Picture }
 import ./play
 
@@ -27,6 +28,7 @@ pub view Daytime() {
     <div class="panel">
       <News/>
       <Buttons/>
+      <Loom season={play.season}/>
       <DropCounts garden={play.season.garden}/>
       <FreshStarts/>
     </div>
