@@ -15,7 +15,24 @@
 }
 
 body { background: var(--paper); color: var(--ink) }
-main { min-height: 100dvh; background: var(--paper); color: var(--ink); outline: none }
+main { min-height: 100dvh; outline: none }
+main.light { background: var(--paper); color: var(--ink) }
+main.dark { background: linear-gradient(#191d3a, #2f2a50 70%, #4a3654); color: var(--paper) }
+
+/* The button that moves the game on. */
+button.honey {
+  height: 3rem;
+  padding: 0 1.5rem;
+  border: 0;
+  border-radius: 1rem;
+  background: var(--honey);
+  box-shadow: 0 3px 0 var(--honey-dark);
+  color: var(--ink);
+  font: 700 1.15rem var(--font-heading);
+  user-select: none;
+}
+button.honey:hover { background: #fcca58 }
+button.honey:active { box-shadow: inset 0 3px 0 var(--honey-dark) }
 
 /* Each aphid has a color, which her thread has in the cloth too. */
 .dye-0 { --dye: #3f9142 }

@@ -1,5 +1,7 @@
 import test_tabs { css, role, wait }
-import ./helpers { advice, ant_position, drop_counts, open_game, wait_beats, walk_to }
+import ./helpers {
+  advice, ant_position, drop_counts, open_game, places, wait_beats, walk_lap, walk_to,
+}
 
 with test_tabs
 
@@ -105,4 +107,22 @@ test "the loom shows each lap's stops, spills and length, and keeps to the lates
   }
 
   expect tab.texts(css(".weft .caption")) == ["2", "3", "4", "5", "6", "7", "8", "9"]
+}
+
+test "a round that's walked twice is woven, and the morning brings a newcomer" {
+  tab = open_game()
+  stops = places(tab)
+  tab.press("space")
+  walk_lap(tab, stops)
+  expect advice(tab).contains("for 1 more lap") and tab.is_visible("1 lap to go")
+  walk_lap(tab, stops)
+  expect tab.texts(css(".summary"))
+    == ["It repeats after 1 lap and 14 beats. You found it yourself, and never spilled a drop."]
+  expect tab.texts(css(".laps li")) == ["Lap 1 Pip, Moss 14 beats"]
+
+  // A press that comes too late doesn't dismiss the cloth.
+  tab.press("space")
+  tab.click("Morning: meet Fern")
+  expect tab.texts(css(".news h2")) == ["Day 2 of 4"]
+  expect tab.texts(css(".aphid .name")) == ["Pip", "Moss", "Fern"] and places(tab)[..2] == stops
 }

@@ -1,7 +1,7 @@
 // The screen on which the game is played.
 import icons { Icon }
 import ./advice { advice, morning_news }
-import ./garden { Garden }
+import ./drop_counts { DropCounts }
 import ./hub { Invitation, LapMeter }
 import ./loom { Loom }
 import ./picture { Picture }
@@ -72,7 +72,7 @@ view Buttons() {
     // Timing matters, so this acts as it goes down. A click with no count comes from a keyboard.
     <button
       id="press"
-      class="press"
+      class="honey"
       autofocus
       on.pointerdown={if event.button == 0 { play.press() }}
       on.click={if event.click_count == 0 { play.press() }}
@@ -90,14 +90,4 @@ view Buttons() {
       <Icon name={icons.pause}/>
     </button>
   </div>
-}
-
-// The four counts are shown as the sum that they always make.
-pub view DropCounts(garden: Garden) {
-  <dl class="drop-counts">
-    <div><dt>"collected"</dt><dd>"{garden.tally.collected}"</dd></div>
-    <div><dt>"spilled"</dt><dd>"{garden.tally.spilled}"</dd></div>
-    <div><dt>"on aphids"</dt><dd>"{garden.scene.drops_held()}"</dd></div>
-    <div><dt>"drops made"</dt><dd>"{garden.tally.made}"</dd></div>
-  </dl>
 }

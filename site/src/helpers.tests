@@ -13,11 +13,13 @@ pub fn open_game() -> BrowserTab {
 // Collected, spilled, on aphids and made.
 pub fn drop_counts(tab: BrowserTab) -> List<Text> { tab.texts(css(".drop-counts dd")) }
 
-// Where the ant is drawn, in places from her nest. Her transform begins "rotate(DEGREES)".
-pub fn ant_position(tab: BrowserTab) -> F64 {
-  transform = tab.attribute(css(".ant"), "transform") else panic("the ant has no transform")
+pub fn ant_position(tab: BrowserTab) -> F64 { position_of(tab, ".ant") }
+
+// Where something is drawn, in places from the nest. Its transform begins "rotate(DEGREES)".
+fn position_of(tab: BrowserTab, selector: Str) -> F64 {
+  transform = tab.attribute(css(selector), "transform") else panic("it has no transform")
   (degrees, _) = transform["rotate(".size..].cut(')')
-  ((degrees.to_float() else panic("the ant's transform has another form")) - 180.0) / 30.0
+  ((degrees.to_float() else panic("its transform has another form")) - 180.0) / 30.0
 }
 
 pub fn wait_beats(count: Int) { wait(beat * count) }
@@ -33,3 +35,24 @@ pub fn walk_to(tab: BrowserTab, place: Int) {
 }
 
 pub fn advice(tab: BrowserTab) -> Text { tab.texts(css(".advice")).join("") }
+
+// Walks a lap from the nest to its last place, and presses Space at each of the stops.
+pub fn walk_lap(tab: BrowserTab, stops: [Int]) {
+  for place in stops {
+    walk_to(tab, place)
+    tab.press("space")
+    wait(beat / 2)
+  }
+
+  walk_to(tab, 11)
+
+  // The lap ends on the next beat, or on the one after if she's still milking.
+  wait(if stops.has(11) { beat * 5 / 4 } else { beat * 3 / 4 })
+}
+
+// Where each aphid is drawn, in the order in which they came.
+pub fn places(tab: BrowserTab) -> List<Int> {
+  List.filled_by(tab.count(css(".aphid")), index => {
+    position_of(tab, ".aphid.dye-{index} > g:first-child").round().to_int_clamped(0, 11)
+  })
+}

@@ -38,6 +38,7 @@ fn advance(beats: F64) {
   if @fraction < 1.0 { return }
   @fraction -= 1.0
   _ = @season.tick()
+  if @season.is_evening { wait_at_nest() }
 }
 
 task pause_when_away {
@@ -59,6 +60,8 @@ pub fn press() {
 }
 
 pub fn pause() { @is_walking = false }
+
+pub fn start_next_day() { @season.start_next_day() }
 
 pub fn rain() {
   @season.rain()

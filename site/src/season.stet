@@ -1,6 +1,6 @@
 // A season on one plant. Each day ends when the player keeps a round, and the next brings a
 // newcomer.
-import ./aphid { Place }
+import ./aphid { Aphid, Place }
 import ./diary { Draft, Lap, best_draft }
 import ./garden { Garden }
 import ./plant { Plant }
@@ -36,6 +36,11 @@ pub fn Season.new(plant: Plant, seed: Int) -> Season {
 // Today's number, from 1.
 pub fn Season.day(self) -> Int {
   if @is_evening { @days.size } else { @days.size + 1 }
+}
+
+// The herd as it was on a day, counted from 0. Aphids never leave, so it's the start of today's.
+pub fn Season.herd_on(self, day: Size) -> List<Aphid> {
+  @garden.scene.herd()[..@plant.founders + day]
 }
 
 pub fn Season.is_over(self) -> Bool { @days.size == @plant.day_count() }
