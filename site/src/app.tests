@@ -1,6 +1,7 @@
-import test_tabs { css, role, wait }
+import test_tabs { BrowserTab, css, role, wait }
 import ./helpers {
-  advice, ant_position, drop_counts, open_game, places, wait_beats, walk_lap, walk_to,
+  advice, ant_position, drop_counts, open_first_visit, open_game, open_saved, played, places,
+  wait_beats, walk_lap, walk_to,
 }
 
 with test_tabs
@@ -125,4 +126,73 @@ test "a round that's walked twice is woven, and the morning brings a newcomer" {
   tab.click("Morning: meet Fern")
   expect tab.texts(css(".news h2")) == ["Day 2 of 4"]
   expect tab.texts(css(".aphid .name")) == ["Pip", "Moss", "Fern"] and places(tab)[..2] == stops
+}
+
+test "a reload keeps the herd, and goes back to the latest evening" {
+  tab = open_first_visit()
+  herd = (places(tab), tab.texts(css(".thread-row")))
+  tab.reload()
+  expect (places(tab), tab.texts(css(".thread-row"))) == herd
+  tab.press("space")
+  for _ in 0..2 { walk_lap(tab, herd.0) }
+  evening = tab.screen()
+  tab.reload()
+  expect tab.screen() == evening and tab.count(css(".dots .kept")) == 1
+}
+
+test "a save that can't be read gives a new game" {
+  tab = open_game()
+  tab.store(:local, "progress", "[1, 2")
+  tab.reload()
+  expect tab.texts(css(".news h2")) == ["Day 1 of 4"]
+}
+
+test "a visit to another plant pauses this one, and leaves it as it was" {
+  tab = open_game()
+  tab.press("space")
+  wait_beats(17)
+  tab.click("Rose")
+  wait(5s)
+  expect tab.count(css(".aphid")) == 4 and drop_counts(tab) == ["0", "0", "0", "0"]
+  tab.click("Broad bean")
+  expect drop_counts(tab) == ["0", "5", "2", "7"] and tab.is_visible("Paused")
+}
+
+test "a finished season is only replaced once the player has agreed" {
+  tab = open_saved(played(:bean, 4))
+  tab.click("Raise a new herd")
+  tab.click("Cancel")
+  tab.click("On to the rose")
+  tab.click("Broad bean")
+  expect tab.is_visible("The whole herd, in one round")
+  tab.click("Raise a new herd")
+  tab.click("Start over")
+  tab.reload()
+  expect tab.texts(css(".news h2")) == ["Day 1 of 4"] and tab.count(css(".dots .kept")) == 0
+}
+
+fn knot_beats(tab: BrowserTab, index: Int) -> List<Int> {
+  List
+    .filled_by(60, at => Int(at))
+    .filter(at => tab.count(css(".band.dye-{index} .knot[data-beat='{at}']")) == 1)
+}
+
+test "each day's cloth shows that day's herd and round" {
+  // The last round stops at places 2, 4 and 11, and then at 2, 6 and 8.
+  tab = open_saved(played(:bean, 4))
+  expect tab.texts(css(".band .name")) == ["Pip", "Moss", "Fern", "Tansy", "Plum"]
+  expect tab.texts(css(".band .filling-time")) == ["15", "31", "47", "54", "36"]
+  expect tab.texts(css(".laps li"))
+    == ["Lap 1 Pip, Moss, Plum 15 beats", "Lap 2 Pip, Fern, Tansy 15 beats"]
+  expect [0, 1, 2, 3, 4].map(index => knot_beats(tab, index))
+    == [[2, 17, 32, 47], [5, 35], [22, 52], [13, 43], [25, 55]]
+  expect tab.count(css(".upright")) == 60 and tab.count(css(".upright.stop")) == 12
+
+  // Moss's top thread is dyed from her 25th beat, which is beat 0, until she's milked on beat 5.
+  dyed = tab.attribute(css(".dye-1 .dyed"), "d") else ""
+  expect dyed.contains("M4.4 12.3H40.6M64.4 12.3H85.6M454.4 12.3")
+
+  tab.click("Day 1")
+  expect tab.texts(css(".band .name")) == ["Pip", "Moss"]
+  expect knot_beats(tab, 1) == [5, 19, 33, 47]
 }

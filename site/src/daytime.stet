@@ -20,7 +20,7 @@ pub view Daytime() {
           <LapMeter season={play.season}/>
         } else {
           <Invitation
-            heading={if play.has_set_out { "Paused" } else { "Day {play.season.day()}" }}
+            heading={if play.season.has_set_out() { "Paused" } else { "Day {play.season.day()}" }}
           />
         }
       </Picture>

@@ -1,9 +1,11 @@
 // The screen that follows a kept round, and shows it as a cloth.
+import widgets/dialog
 import widgets/tabs
 import ./aphid { Aphid, Place, place_count }
 import ./cloth { Cloth }
 import ./drop_counts { DropCounts }
 import ./names { name }
+import ./plant { Plant }
 import ./play
 import ./season { Day }
 
@@ -30,12 +32,39 @@ pub view Evening() {
     </tabs.Panel>
     <footer>
       <DropCounts garden={play.season.garden}/>
-      if not play.season.is_over() {
+      if play.season.is_over() {
+        <SeasonsEnd/>
+      } else {
         <button class="honey" on.click={play.start_next_day()}>
           "Morning: meet {name(play.season.garden.scene.aphids.size)}"
         </button>
       }
     </footer>
+  </div>
+}
+
+view SeasonsEnd() {
+  action start_new_herd() {
+    skip if running
+
+    detail = "This plant's cloths will be unpicked."
+    if await dialog.confirm(
+      "Raise a new herd?",
+      detail: detail,
+      accept: "Start over",
+      is_destructive: true,
+    ) {
+      play.start_new_herd()
+    }
+  }
+
+  <div class="row">
+    if Plant.all.get(Int(play.season.plant) + 1) is some(next) {
+      <button class="honey" on.click={play.choose(next)}>
+        "On to the {next.title.lower_ascii()}"
+      </button>
+    }
+    <button on.click={start_new_herd()}>"Raise a new herd"</button>
   </div>
 }
 

@@ -73,6 +73,13 @@ pub fn Garden.gather(edit self) {
   @scene = Scene(@scene.herd())
 }
 
+// Adds the counts from the days before a reload.
+pub fn Garden.carry_over(edit self, collected: Size, spilled: Size) {
+  claim @scene == old @scene
+
+  @tally = @tally.plus(Tally { made: collected + spilled, collected, spilled })
+}
+
 // Starts a day with one more aphid, but only if her place is free and `round` can be kept with her
 // there. This is the only way to add an aphid.
 pub fn Garden.welcome(edit self, newcomer: Aphid, round: Round) -> Bool {

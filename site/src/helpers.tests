@@ -1,14 +1,45 @@
 // Helpers for the page tests.
+import json
 import test_tabs { BrowserTab, css, open_tab, wait }
+import ./plant { Plant }
+import ./progress { Progress }
+import ./season { Season }
 
 pub const beat = 560ms
 
 // A low frame rate keeps the tests quick.
-pub fn open_game() -> BrowserTab {
+pub fn open_first_visit() -> BrowserTab {
   tab = open_tab("/")
   tab.set_frame_rate(20)
   tab
 }
+
+// A season whose first days were played by following the page's own rounds.
+pub fn played(plant: Plant, days: Int, seed: Int = 1) -> Season {
+  var season = Season(plant, seed)
+  for _ in 0..days {
+    season.start_next_day()
+    while not season.is_evening {
+      stops = season.garden.known_round.stops(season.laps.size)
+      if stops.has(season.garden.scene.ant.place) { _ = season.milk() }
+      _ = season.tick()
+    }
+  }
+
+  season
+}
+
+pub fn open_saved(season: Season) -> BrowserTab {
+  var progress = Progress { plant: season.plant }
+  progress.record(season)
+  tab = open_first_visit()
+  tab.store(:local, "progress", json.encode(progress))
+  tab.reload()
+  tab
+}
+
+// The bean's first morning, with Pip at place 2 filling in 15, and Moss at place 4 filling in 31.
+pub fn open_game() -> BrowserTab { open_saved(played(:bean, 0)) }
 
 // Collected, spilled, on aphids and made.
 pub fn drop_counts(tab: BrowserTab) -> List<Text> { tab.texts(css(".drop-counts dd")) }

@@ -1,5 +1,8 @@
 // The game in progress, and the clock that drives it.
+import storage
 import ./geometry
+import ./plant { Plant }
+import ./progress { Progress }
 import ./season { Season }
 
 const beat_ms = 560.0
@@ -7,9 +10,14 @@ const beat_ms = 560.0
 // The ant begins halfway through her first beat, which puts her in the middle of her nest.
 const halfway = 0.5
 
-pub var season = Season(:bean, Random.below(1_000_000))
+live progress = storage.slot("progress", Progress {})
+
+pub var season = open_season(@progress.value.plant)
+
+// The seasons on the other plants that have been visited, just as they were left.
+var set_aside = Map<Plant, Season>()
+
 pub var is_walking = false
-pub var has_set_out = false
 
 // How much of the current beat has gone, from 0 to 1.
 pub var fraction = halfway
@@ -19,6 +27,37 @@ var pressed_at = 0.0
 
 live elapsed_here = F64(@season.garden.scene.ant.beats_here) + @fraction
 pub live pose = geometry.pose(@season.garden.scene.ant, @elapsed_here, @pressed_at)
+
+fn open_season(plant: Plant) -> Season { @progress.value.season(plant) else new_season(plant) }
+
+fn new_season(plant: Plant) -> Season { Season(plant, Random.below(1_000_000_000)) }
+
+fn save() {
+  latest = @season
+  @progress.change(it => it.record(latest))
+}
+
+// A herd is saved before it's played, so that a reload doesn't swap it for another.
+task save_new_herd {
+  restart on @season.plant, @season.seed
+
+  if @season.days.is_empty() and not @season.has_set_out() { save() }
+}
+
+pub fn days_kept(plant: Plant) -> Int { @progress.value.saved(plant)?.days.size else 0 }
+
+pub fn choose(plant: Plant) {
+  if plant == @season.plant { return }
+  @set_aside[@season.plant] = @season
+  @season = @set_aside.swap_remove(plant) else open_season(plant)
+  @progress.change(it => it.plant = plant)
+  stand_still()
+}
+
+pub fn start_new_herd() {
+  @season = new_season(@season.plant)
+  stand_still()
+}
 
 task walk {
   run while @is_walking
@@ -38,7 +77,10 @@ fn advance(beats: F64) {
   if @fraction < 1.0 { return }
   @fraction -= 1.0
   _ = @season.tick()
-  if @season.is_evening { wait_at_nest() }
+  if @season.is_evening {
+    stand_still()
+    save()
+  }
 }
 
 task pause_when_away {
@@ -52,7 +94,6 @@ task pause_when_away {
 pub fn press() {
   if not @is_walking {
     @is_walking = true
-    @has_set_out = true
     return
   }
 
@@ -65,16 +106,16 @@ pub fn start_next_day() { @season.start_next_day() }
 
 pub fn rain() {
   @season.rain()
-  wait_at_nest()
+  stand_still()
 }
 
 pub fn show_round() {
   @season.show_round()
-  wait_at_nest()
+  stand_still()
 }
 
-fn wait_at_nest() {
+fn stand_still() {
   @is_walking = false
-  @has_set_out = false
   @fraction = halfway
+  @pressed_at = 0.0
 }

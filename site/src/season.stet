@@ -1,10 +1,10 @@
 // A season on one plant. Each day ends when the player keeps a round, and the next brings a
 // newcomer.
 import ./aphid { Aphid, Place }
-import ./diary { Draft, Lap, best_draft }
+import ./diary { Draft, Lap, best_draft, most_laps }
 import ./garden { Garden }
 import ./plant { Plant }
-import ./round { Round }
+import ./round { Round, can_keep }
 
 // A finished day: the round that was kept, the drops that were lost, and whether the page helped.
 pub data Day { round: Round, spilled: Size, was_shown: Bool }
@@ -32,6 +32,27 @@ pub fn Season.new(plant: Plant, seed: Int) -> Season {
 
   Season { plant, seed, garden }
 }
+
+// The season on the evening of the last of these days. It's none if a day's round wouldn't hold.
+pub fn resume(plant: Plant, seed: Int, days: [Day], collected: Size) -> Season? {
+  if days.size > plant.day_count() { return none }
+  var season = Season(plant, seed)
+  for day in days {
+    season.start_next_day()
+    if day.round.laps.size > most_laps or not can_keep(season.garden.scene, day.round) {
+      return none
+    }
+
+    season.days.push(day)
+    season.is_evening = true
+  }
+
+  season.garden.carry_over(collected, try Size.of(days.sum(day => day.spilled)))
+  season
+}
+
+// Whether the ant has left her nest since dawn or the last rain.
+pub fn Season.has_set_out(self) -> Bool { not @laps.is_empty() or not @garden.scene.is_at_nest() }
 
 // Today's number, from 1.
 pub fn Season.day(self) -> Int {

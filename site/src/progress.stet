@@ -1,0 +1,37 @@
+// What outlasts a reload: each plant's season, as it stood on its latest evening.
+import json { Json }
+import ./plant { Plant }
+import ./season { Day, Season }
+
+// The herd isn't saved. It's placed again from the seed, and so is verified again.
+pub data SavedSeason { plant: Plant, seed: Int, days: List<Day>, collected: Size }
+
+pub data Progress { plant: Plant = :bean, seasons: List<SavedSeason> = [] }
+
+pub Progress is Json
+
+pub fn Progress.saved(self, plant: Plant) -> SavedSeason? {
+  @seasons.first_where(saved => saved.plant == plant)
+}
+
+// The plant's season, unless there's none or it doesn't make sense.
+pub fn Progress.season(self, plant: Plant) -> Season? {
+  saved = try @saved(plant)
+  season.resume(plant, saved.seed, saved.days, saved.collected)
+}
+
+// Records a season that's new, or has just reached an evening.
+pub fn Progress.record(edit self, latest: Season) {
+  // Another tab may have gone further with the same herd.
+  if @season(latest.plant) is some(other) {
+    if other.seed == latest.seed and other.days.size > latest.days.size { return }
+  }
+
+  @seasons.retain(saved => saved.plant != latest.plant)
+  @seasons.push(SavedSeason {
+    plant: latest.plant,
+    seed: latest.seed,
+    days: latest.days,
+    collected: latest.garden.tally.collected,
+  })
+}
