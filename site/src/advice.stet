@@ -17,6 +17,20 @@ pub fn morning_news(season: Season) -> Text {
   "{name(newest)} has joined the herd, and fills in {aphids[newest].filling_time} beats. {promise}"
 }
 
+// What a player who can't see the picture needs to know about the aphid beside the ant.
+pub fn question(season: Season) -> Text {
+  scene = season.garden.scene
+  index = scene.within_reach() else return ""
+  aphid = scene.aphids[index]
+  knot = if season.guide() is some(guide) and guide.stops.has(aphid.place) {
+    ", and has a knot"
+  } else {
+    ""
+  }
+
+  "{name(index)} can wait {aphid.beats_left().with_noun("beat", "beats")}{knot}. Milk or pass?"
+}
+
 pub type Tone = plain | hopeful | worried
 
 pub data Advice { tone: Tone, text: Text }

@@ -1,20 +1,49 @@
 // The Aphid Round: stop a circling ant to milk her aphids, until you find a round you can keep.
+import icons { Icon }
 import widgets/dialog
 import widgets/tabs
+import ./commands
+import ./controls { focus_main_button, leave_space_to_buttons }
 import ./daytime { Daytime }
 import ./evening { Evening }
+import ./help { Help }
 import ./plant_tabs { PlantTabs }
 import ./play
 
 view Page() {
-  <main class={if play.season.is_evening { "dark" } else { "light" }}>
+  var shows_help = false
+
+  <main
+    class={if play.season.is_evening { "dark" } else { "light" }}
+    on.keydown={commands.hear(event)}
+  >
     <header>
       <h1>"The Aphid Round"</h1>
       <PlantTabs/>
+      <div class="tools" on.keydown.space={leave_space_to_buttons(event)}>
+        <button
+          class="ghost icon"
+          aria-label="How to play"
+          on.click={
+            play.pause()
+            @shows_help = true
+          }
+        >
+          <Icon name={icons.circle_question_mark}/>
+        </button>
+      </div>
     </header>
     <tabs.Panel id="plants">
       if play.season.is_evening { <Evening key={play.season.plant}/> } else { <Daytime/> }
     </tabs.Panel>
+    if @shows_help {
+      <Help
+        on.close={
+          @shows_help = false
+          focus_main_button()
+        }
+      />
+    }
     <dialog.ConfirmDialog/>
   </main>
 }

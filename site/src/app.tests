@@ -196,3 +196,58 @@ test "each day's cloth shows that day's herd and round" {
   expect tab.texts(css(".band .name")) == ["Pip", "Moss"]
   expect knot_beats(tab, 1) == [5, 19, 33, 47]
 }
+
+test "a patient ant waits beside each aphid, with the clock stopped, to be told what to do" {
+  tab = open_game()
+  tab.click("Wait for me")
+  tab.press("space")
+  wait(30s)
+  expect tab.texts(css(".sr-only[role=status]")) == ["Pip can wait 13 beats. Milk or pass?"]
+  tab.press("space")
+  wait(5s)
+  expect tab.texts(css(".sr-only[role=status]")) == ["Moss can wait 26 beats. Milk or pass?"]
+  tab.click("Pass")
+  wait(10s)
+  expect tab.texts(css(".weft .beats")) == ["13"] and 1.9 < ant_position(tab) < 2.2
+  tab.press("n")
+  wait(5s)
+  expect 3.9 < ant_position(tab) < 4.2
+}
+
+test "the pace sets the length of a beat, and is remembered" {
+  tab = open_game()
+  tab.click("Slow")
+  tab.reload()
+  tab.press("space")
+  wait(4s)
+  expect 4.9 < ant_position(tab) < 5.1
+}
+
+test "Space milks wherever the focus is, but not again while it's held" {
+  tab = open_game()
+  tab.press("space")
+  tab.focus("Call the rain")
+  walk_to(tab, 2)
+  tab.key_down("space")
+  walk_to(tab, 4)
+  tab.key_repeat("space")
+  tab.key_up("space")
+  expect tab.count(css(".weft .stop")) == 1
+}
+
+test "P, the help and leaving the window all pause the game" {
+  tab = open_game()
+  tab.press("space")
+  tab.press("p")
+  expect tab.is_visible("Walk")
+  tab.press("space")
+  tab.hide()
+  tab.show()
+  expect tab.is_visible("Walk")
+  tab.press("space")
+  tab.click("How to play")
+  tab.press("space")
+  wait(5s)
+  tab.click("Close")
+  expect tab.is_focused("Walk") and ant_position(tab) < 0.5
+}

@@ -8,7 +8,7 @@
 }
 .stage { position: relative; -webkit-tap-highlight-color: transparent }
 .stage.walking { touch-action: none }
-.panel { display: grid; gap: 0.9rem }
+.panel { display: grid; gap: 0.7rem }
 
 .news h2 { margin: 0 0 0.2rem; font: 700 1.6rem var(--font-heading) }
 .news small { font-size: 1rem; font-weight: 400 }
@@ -18,7 +18,7 @@
 .advice {
   display: flex;
   align-items: center;
-  min-height: 4.9rem;
+  min-height: 4.4rem;
   margin: 0;
   padding: 0.4rem 0.9rem;
   border-radius: 0.8rem;
@@ -29,16 +29,8 @@
 .tone-hopeful { background: #ffe39a }
 .tone-worried { background: #f7d3c4 }
 
-.fresh-starts { display: grid; grid-template-columns: 1fr 1fr; gap: 0.3rem 0.5rem }
-.fresh-starts small { grid-column: span 2; text-align: center; font-size: 0.75rem }
-
-.buttons { display: flex; gap: 0.5rem }
-.buttons button { height: 3.4rem; min-width: 3.4rem; border-radius: 1rem; touch-action: manipulation }
-.buttons .honey { flex: 1; font-size: 1.4rem }
-
 @media (max-width: 52rem) and (orientation: portrait) {
   .daytime { grid-template-columns: minmax(0, 38rem); gap: 0.5rem; padding: 0 0.5rem 2rem }
   .panel { padding: 0 0.5rem }
-  .buttons { order: -2 }
   .advice { order: -1 }
 }

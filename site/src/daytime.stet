@@ -1,6 +1,6 @@
 // The screen on which the game is played.
-import icons { Icon }
-import ./advice { advice, morning_news }
+import ./advice { advice, morning_news, question }
+import ./controls { MainButtons, Options }
 import ./drop_counts { DropCounts }
 import ./hub { Invitation, LapMeter }
 import ./loom { Loom }
@@ -27,10 +27,10 @@ pub view Daytime() {
     </div>
     <div class="panel">
       <News/>
-      <Buttons/>
+      <MainButtons/>
       <Loom season={play.season}/>
       <DropCounts garden={play.season.garden}/>
-      <FreshStarts/>
+      <Options/>
     </div>
   </div>
 }
@@ -43,51 +43,7 @@ view News() {
     <p>{morning_news(play.season)}</p>
   </section>
   <p class="advice tone-{@current.tone.name}" role="status">{@current.text}</p>
-}
-
-view FreshStarts() {
-  <div class="fresh-starts">
-    <button
-      on.click={
-        play.rain()
-        Window.focus("press")
-      }
-    >
-      <Icon name={icons.cloud_rain}/>"Call the rain"
-    </button>
-    <button
-      on.click={
-        play.show_round()
-        Window.focus("press")
-      }
-    >
-      <Icon name={icons.lightbulb}/>"Show me a round"
-    </button>
-    <small>"Either starts the day over on clean stems, and spills what the aphids hold."</small>
-  </div>
-}
-
-view Buttons() {
-  <div class="buttons">
-    // Timing matters, so this acts as it goes down. A click with no count comes from a keyboard.
-    <button
-      id="press"
-      class="honey"
-      autofocus
-      on.pointerdown={if event.button == 0 { play.press() }}
-      on.click={if event.click_count == 0 { play.press() }}
-    >
-      if play.is_walking { "Milk" } else { "Walk" }
-    </button>
-    <button
-      aria-label="Pause"
-      disabled={not play.is_walking}
-      on.click={
-        play.pause()
-        Window.focus("press")
-      }
-    >
-      <Icon name={icons.pause}/>
-    </button>
-  </div>
+  <p class="sr-only" role="status">
+    if play.is_waiting { {question(play.season)} }
+  </p>
 }

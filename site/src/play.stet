@@ -4,8 +4,7 @@ import ./geometry
 import ./plant { Plant }
 import ./progress { Progress }
 import ./season { Season }
-
-const beat_ms = 560.0
+import ./settings
 
 // The ant begins halfway through her first beat, which puts her in the middle of her nest.
 const halfway = 0.5
@@ -24,6 +23,14 @@ pub var fraction = halfway
 
 // How long the ant had been on her place when she last milked.
 var pressed_at = 0.0
+
+// At the patient pace, the ant stops beside each aphid until she's told to milk or to pass.
+var has_passed = false
+
+live must_ask =
+  settings.pace == :patient and not @has_passed and @season.garden.scene.within_reach() is not none
+
+pub live is_waiting = @is_walking and @must_ask and @fraction >= halfway
 
 live elapsed_here = F64(@season.garden.scene.ant.beats_here) + @fraction
 pub live pose = geometry.pose(@season.garden.scene.ant, @elapsed_here, @pressed_at)
@@ -67,16 +74,18 @@ task walk {
     now = await Window.next_frame()
 
     // If the browser stalls, the ant waits for it, so that she never skips an aphid.
-    advance(min(now - last_frame, 100.0) / beat_ms)
+    advance(min(now - last_frame, 100.0) / settings.pace.beat_ms)
     last_frame = now
   }
 }
 
 fn advance(beats: F64) {
+  if @is_waiting { return }
   @fraction += beats
   if @fraction < 1.0 { return }
   @fraction -= 1.0
   _ = @season.tick()
+  if @season.garden.scene.ant.beats_here == 0 { @has_passed = false }
   if @season.is_evening {
     stand_still()
     save()
@@ -100,6 +109,10 @@ pub fn press() {
   if @season.milk() is not none { @pressed_at = @elapsed_here }
 }
 
+pub fn pass() {
+  if @is_walking { @has_passed = true }
+}
+
 pub fn pause() { @is_walking = false }
 
 pub fn start_next_day() { @season.start_next_day() }
@@ -118,4 +131,5 @@ fn stand_still() {
   @is_walking = false
   @fraction = halfway
   @pressed_at = 0.0
+  @has_passed = false
 }

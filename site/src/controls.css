@@ -1,0 +1,14 @@
+.buttons { display: flex; gap: 0.5rem }
+.buttons button { height: 3.4rem; min-width: 3.4rem; border-radius: 1rem; touch-action: manipulation }
+.buttons .honey { flex: 3; font-size: 1.4rem }
+.pass { flex: 2; font: 700 1.4rem var(--font-heading) }
+
+.options { display: grid; grid-template-columns: 1fr 1fr; gap: 0.4rem 0.5rem }
+.options small { grid-column: span 2; text-align: center; font-size: 0.75rem }
+.segmented { grid-column: span 2; display: flex }
+.segmented button { flex: 1 1 auto }
+
+/* On a phone, the buttons come straight after the picture. */
+@media (max-width: 52rem) and (orientation: portrait) {
+  .buttons { order: -2 }
+}
