@@ -9,6 +9,7 @@ import ./evening { Evening }
 import ./help { Help }
 import ./plant_tabs { PlantTabs }
 import ./play
+import ./settings
 
 view Page() {
   var shows_help = false
@@ -21,6 +22,7 @@ view Page() {
       <h1>"The Aphid Round"</h1>
       <PlantTabs/>
       <div class="tools" on.keydown.space={leave_space_to_buttons(event)}>
+        <SoundButton/>
         <button
           class="ghost icon"
           aria-label="How to play"
@@ -46,4 +48,17 @@ view Page() {
     }
     <dialog.ConfirmDialog/>
   </main>
+}
+
+view SoundButton() {
+  <button
+    class="ghost icon"
+    aria-label={if settings.has_sound { "Mute" } else { "Unmute" }}
+    on.click={
+      settings.set_sound(not settings.has_sound)
+      focus_main_button()
+    }
+  >
+    <Icon name={if settings.has_sound { icons.volume_2 } else { icons.volume_x }}/>
+  </button>
 }

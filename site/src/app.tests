@@ -23,8 +23,9 @@ test "a press beside Pip restarts her filling, and holds the ant up for a beat" 
   expect tab.count(css(".dye-0.within-reach")) == 1
   tab.press("space")
   expect tab.texts(css(".dye-0 .beats-left")) == ["15"] and tab.count(css(".dye-0 .drop")) == 0
-  expect drop_counts(tab)[0] == "4"
+  expect drop_counts(tab)[0] == "4" and tab.count(css(".gain", text: "+4")) == 1
   wait_beats(3)
+  expect tab.count(css(".gain")) == 0
   expect 3.9 < ant_position(tab) < 4.1
 }
 
@@ -117,7 +118,7 @@ test "a round that's walked twice is woven, and the morning brings a newcomer" {
   walk_lap(tab, stops)
   expect advice(tab).contains("for 1 more lap") and tab.is_visible("1 lap to go")
   walk_lap(tab, stops)
-  expect tab.texts(css(".summary"))
+  expect tab.texts(css(".summary > span"))
     == ["It repeats after 1 lap and 14 beats. You found it yourself, and never spilled a drop."]
   expect tab.texts(css(".laps li")) == ["Lap 1 Pip, Moss 14 beats"]
 
@@ -250,4 +251,26 @@ test "P, the help and leaving the window all pause the game" {
   wait(5s)
   tab.click("Close")
   expect tab.is_focused("Walk") and ant_position(tab) < 0.5
+}
+
+test "the shuttle crosses the cloth until it's stopped, or another day is shown" {
+  tab = open_saved(played(:bean, 4))
+  tab.click("Play its tune")
+  wait(130ms * 62 + 50ms)
+  expect (tab.attribute(css(".shuttle"), "d") else "").starts_with("M37.5 ")
+  tab.click("Stop")
+  expect tab.count(css(".shuttle")) == 0
+  tab.click("Play its tune")
+  tab.click("Day 1")
+  expect tab.count(css(".shuttle")) == 0
+}
+
+test "the choice of sound is remembered, and the game plays with it on" {
+  tab = open_game()
+  tab.click("Unmute")
+  tab.reload()
+  tab.press("space")
+  walk_to(tab, 2)
+  tab.press("space")
+  expect tab.is_visible("Mute") and tab.count(css(".weft .stop")) == 1
 }

@@ -11,6 +11,7 @@ text { fill: var(--paper); font: 19px var(--font-heading); dominant-baseline: mi
 .upright.lap-start { stroke: #6e4424 }
 .undyed { stroke: color-mix(in srgb, var(--dye) 13%, #f6ecd2) }
 .dyed { stroke: var(--dye) }
+.shuttle { stroke: #fff; opacity: 0.7 }
 .sheen { stroke: #ffffff40 }
 .knot path { fill: var(--honey); stroke: var(--ink); stroke-width: 2.2; stroke-linejoin: round }
 .knot circle { fill: var(--ink) }

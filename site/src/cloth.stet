@@ -3,6 +3,7 @@
 import ./aphid { Aphid, capacity }
 import ./names { in_walking_order, name }
 import ./round { Round }
+import ./sound
 import ./timetable { Beat, Float, floats, timetable }
 
 const width = 900.0
@@ -18,12 +19,25 @@ fn Weave.x(self, beat: Int) -> F64 { @beat * (F64(beat) + 0.5) }
 // Each band is as high as its threads, and one more for a gap.
 fn Weave.thread(self) -> F64 { @band / F64(capacity + 1) }
 
-pub view Cloth(herd: List<Aphid>, round: Round) {
+// While `is_playing`, a shuttle crosses the cloth and sounds each knot that it meets.
+pub view Cloth(herd: List<Aphid>, round: Round, is_playing: Bool) {
+  var shuttle = 0
   live once = timetable(herd, round)
   live beats =
     List.filled_by(@once.size * usual_beats.ceil_div(@once.size), at => @once[at % @once.size])
   live weave = Weave { beat: width / F64(@beats.size), band: min(104.0, 368.0 / F64(herd.size)) }
   live height = @weave.band * F64(herd.size)
+
+  task play_tune {
+    run while is_playing
+
+    @shuttle = 0
+    loop {
+      if @beats[@shuttle].milked is some(index) { sound.milking(index) }
+      await sleep(130ms)
+      @shuttle = (@shuttle + 1) % @beats.size
+    }
+  }
 
   <svg
     class="cloth"
@@ -32,16 +46,16 @@ pub view Cloth(herd: List<Aphid>, round: Round) {
     aria-label="The round, woven"
   >
     <rect class="backing" width={width} height={@height}/>
-    <path class="twig" d="M-46 -20Q300 -28 520 -22T{width + 44.0} -24M{width + 14.0} -23l34 -20"/>
     for at, beat in @beats key at {
       <path
         class="upright"
         class.stop={beat.milked is not none}
         class.lap-start={beat.starts_lap}
         stroke-width={@weave.beat * 0.84}
-        d="M{@weave.x(at)} -28V{@height + 14.0 + F64(at * 7 % 4) * 4.0}"
+        d="M{@weave.x(at)} -31V{@height + 14.0 + F64(at * 7 % 4) * 4.0}"
       />
     }
+    <path class="twig" d="M-46 -20Q300 -28 520 -22T{width + 44.0} -24M{width + 14.0} -23l34 -20"/>
     for lap, at in lap_starts(@beats) key lap {
       <text class="lap" x={@weave.beat * F64(at)} y="-48">
         if lap < round.laps.size {
@@ -59,6 +73,9 @@ pub view Cloth(herd: List<Aphid>, round: Round) {
           "{herd[index].filling_time}"
         </text>
       </g>
+    }
+    if is_playing {
+      <path class="shuttle" stroke-width={@weave.beat} d="M{@weave.x(@shuttle)} 0V{@height}"/>
     }
   </svg>
 }

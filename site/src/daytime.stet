@@ -2,6 +2,7 @@
 import ./advice { advice, morning_news, question }
 import ./controls { MainButtons, Options }
 import ./drop_counts { DropCounts }
+import ./flashes { Flashes }
 import ./hub { Invitation, LapMeter }
 import ./loom { Loom }
 import ./picture { Picture }
@@ -23,6 +24,7 @@ pub view Daytime() {
             heading={if play.season.has_set_out() { "Paused" } else { "Day {play.season.day()}" }}
           />
         }
+        <Flashes/>
       </Picture>
     </div>
     <div class="panel">

@@ -4,7 +4,7 @@ h2 { margin: 0; color: var(--honey); font: italic 700 2.1rem var(--font-heading)
 p { margin: 0 }
 .evening :global([role="tablist"]) { justify-self: center }
 .evening :global([role="tabpanel"]) { display: grid; gap: 0.4rem; padding: 0 }
-.summary { font-size: 1.05rem }
+.summary { display: flex; flex-wrap: wrap; justify-content: center; align-items: center; gap: 0.4rem 0.8rem; font-size: 1.05rem }
 .key { font-size: 0.8rem; opacity: 0.75 }
 
 .laps { display: flex; flex-wrap: wrap; justify-content: center; gap: 0.4rem; margin: 0.2rem 0; padding: 0; list-style: none }

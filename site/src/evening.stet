@@ -1,4 +1,5 @@
 // The screen that follows a kept round, and shows it as a cloth.
+import icons { Icon }
 import widgets/dialog
 import widgets/tabs
 import ./aphid { Aphid, Place, place_count }
@@ -69,8 +70,16 @@ view SeasonsEnd() {
 }
 
 view KeptRound(day: Day, herd: List<Aphid>) {
-  <p class="summary">{summary(day)}</p>
-  <Cloth herd={herd} round={day.round}/>
+  var is_playing = false
+
+  <p class="summary">
+    <span>{summary(day)}</span>
+    <button class="small" on.click={@is_playing = not @is_playing}>
+      <Icon name={if @is_playing { icons.square } else { icons.music }}/>
+      if @is_playing { "Stop" } else { "Play its tune" }
+    </button>
+  </p>
+  <Cloth herd={herd} round={day.round} is_playing={@is_playing}/>
   <p class="key">
     "Each upright thread is a beat. An aphid's color climbs as she fills, and a gold knot is a milking. Her filling time is on the right."
   </p>

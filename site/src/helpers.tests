@@ -7,9 +7,10 @@ import ./season { Season }
 
 pub const beat = 560ms
 
-// A low frame rate keeps the tests quick.
+// Silence and a low frame rate keep the tests quick, since sound needs a real browser.
 pub fn open_first_visit() -> BrowserTab {
   tab = open_tab("/")
+  tab.store(:local, "settings", `{"has_sound": false}`)
   tab.set_frame_rate(20)
   tab
 }

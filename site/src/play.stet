@@ -1,10 +1,12 @@
 // The game in progress, and the clock that drives it.
 import storage
+import ./flashes
 import ./geometry
 import ./plant { Plant }
 import ./progress { Progress }
 import ./season { Season }
 import ./settings
+import ./sound
 
 // The ant begins halfway through her first beat, which puts her in the middle of her nest.
 const halfway = 0.5
@@ -84,11 +86,18 @@ fn advance(beats: F64) {
   @fraction += beats
   if @fraction < 1.0 { return }
   @fraction -= 1.0
-  _ = @season.tick()
+  next_beat()
+}
+
+fn next_beat() {
+  spills = @season.tick()
+  for place in spills { flashes.show(:spill(place)) }
+  if spills.is_empty() { sound.footstep() } else { sound.spill() }
   if @season.garden.scene.ant.beats_here == 0 { @has_passed = false }
   if @season.is_evening {
     stand_still()
     save()
+    sound.dusk()
   }
 }
 
@@ -101,12 +110,15 @@ task pause_when_away {
 
 // The game's one button. It sets the ant walking, and after that it milks.
 pub fn press() {
-  if not @is_walking {
-    @is_walking = true
-    return
-  }
+  if @is_walking { milk() } else { @is_walking = true }
+}
 
-  if @season.milk() is not none { @pressed_at = @elapsed_here }
+fn milk() {
+  index = @season.garden.scene.within_reach() else return
+  drops = @season.milk() else return
+  @pressed_at = @elapsed_here
+  flashes.show(:milking(@season.garden.scene.ant.place, drops))
+  sound.milking(index)
 }
 
 pub fn pass() {
@@ -119,11 +131,13 @@ pub fn start_next_day() { @season.start_next_day() }
 
 pub fn rain() {
   @season.rain()
+  flashes.show(:rain)
   stand_still()
 }
 
 pub fn show_round() {
   @season.show_round()
+  flashes.show(:rain)
   stand_still()
 }
 

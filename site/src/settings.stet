@@ -11,12 +11,15 @@ pub table Pace | title: Str    | beat_ms: F64 {
   brisk        | "Brisk"       | 380.0
 }
 
-data Settings { pace: Pace = :steady }
+data Settings { pace: Pace = :steady, has_sound: Bool = true }
 
 Settings is Json
 
 live saved = storage.slot("settings", Settings {})
 
 pub live pace = @saved.value.pace
+pub live has_sound = @saved.value.has_sound
 
 pub fn set_pace(chosen: Pace) { @saved.change(it => it.pace = chosen) }
+
+pub fn set_sound(is_on: Bool) { @saved.change(it => it.has_sound = is_on) }
