@@ -16,7 +16,7 @@
 
 body { background: var(--paper); color: var(--ink) }
 main { min-height: 100dvh; outline: none }
-main.light { --secondary: #eadfc0; --muted: #eadfc0; background: var(--paper); color: var(--ink) }
+main.light { --secondary: #eadfc0; --muted: #eadfc0; --popover: #fdf9ea; background: var(--paper); color: var(--ink) }
 main.dark { --secondary: #ffffff24; background: linear-gradient(#191d3a, #2f2a50 70%, #4a3654); color: var(--paper) }
 
 /* The button that moves the game on. */

@@ -8,7 +8,7 @@ import ./season { Season }
 pub fn morning_news(season: Season) -> Text {
   aphids = season.garden.scene.aphids
   laps = season.garden.known_round.laps.size.with_noun("lap", "laps")
-  promise = "A round of {laps} can keep all {aphids.size} from spilling."
+  promise = "A round of {laps} can keep the herd from spilling."
   if season.day() == 1 {
     return "Milk each aphid before her count runs out. {promise} Find a round, and walk it twice."
   }
@@ -44,6 +44,13 @@ pub fn advice(season: Season) -> Advice {
     }
   }
 
+  if is_mired(season) {
+    return Advice {
+      tone: :worried,
+      text: "Sticky stems make long laps, and long laps make more spills. Skip a slow aphid to catch up, or call the rain.",
+    }
+  }
+
   if latest_to_spill(season) is some(index) {
     return Advice {
       tone: :worried,
@@ -52,6 +59,12 @@ pub fn advice(season: Season) -> Advice {
   }
 
   Advice { tone: :plain, text: arithmetic(season) }
+}
+
+// Whether each of the last two laps had both a spill and a sticky place.
+fn is_mired(season: Season) -> Bool {
+  laps = season.laps
+  laps.size >= 2 and laps[laps.size - 2..].all(lap => not lap.spills.is_empty() and lap.wades > 0)
 }
 
 // The aphid who spilled last, if that was on this lap or the one before.

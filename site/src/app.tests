@@ -91,6 +91,7 @@ test "the knots of a shown round go one by one as it's followed, and all at once
 }
 
 test "the loom shows each lap's stops, spills and length, and keeps to the latest eight" {
+  set_time_limit(120s)
   tab = open_game()
   tab.press("space")
   walk_to(tab, 2)
@@ -103,11 +104,11 @@ test "the loom shows each lap's stops, spills and length, and keeps to the lates
   expect tab.count(css("[data-lap='1'] [data-row='0'] .stop")) == 1
   expect tab.count(css("[data-lap='1'] .spill")) == 0
   expect tab.count(css("[data-lap='2'] [data-row='0'] .spill")) == 1
-  for _ in 0..5 {
-    wait_beats(2)
-    walk_to(tab, 0)
-  }
+  expect tab.texts(css(".thread-row text")) == ["Pip", "15", "Moss", "31"]
 
+  // Five more laps take from 60 to 70 beats.
+  wait_beats(70)
+  expect advice(tab).starts_with("Sticky stems make long laps")
   expect tab.texts(css(".weft .caption")) == ["2", "3", "4", "5", "6", "7", "8", "9"]
 }
 
@@ -273,4 +274,15 @@ test "the choice of sound is remembered, and the game plays with it on" {
   walk_to(tab, 2)
   tab.press("space")
   expect tab.is_visible("Mute") and tab.count(css(".weft .stop")) == 1
+}
+
+test "the morning names the newcomer, points her out, and says when the herd must take turns" {
+  tab = open_saved(played(:bean, 2))
+  tab.double_click("Morning: meet Plum")
+  expect tab.texts(css(".news p")) == [
+    "Plum has joined the herd, and fills in 36 beats. A round of 2 laps can keep the herd from spilling.",
+  ]
+  expect advice(tab)
+    .ends_with("Pip fills in 15, so only 3 stops fit, and the slow ones must take turns.")
+  expect places(tab) == [2, 4, 6, 11] and tab.count(css(".welcome")) == 1
 }

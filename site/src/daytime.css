@@ -6,7 +6,7 @@
   align-items: center;
   padding: 0.5rem 1.5rem 1rem;
 }
-.stage { position: relative; -webkit-tap-highlight-color: transparent }
+.stage { position: sticky; top: 0; align-self: start; -webkit-tap-highlight-color: transparent }
 .stage.walking { touch-action: none }
 .panel { display: grid; gap: 0.7rem }
 
@@ -31,6 +31,7 @@
 
 @media (max-width: 52rem) and (orientation: portrait) {
   .daytime { grid-template-columns: minmax(0, 38rem); gap: 0.5rem; padding: 0 0.5rem 2rem }
+  .stage { position: static }
   .panel { padding: 0 0.5rem }
   .advice { order: -1 }
 }

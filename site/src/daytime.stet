@@ -18,7 +18,7 @@ pub view Daytime() {
         on.pointerdown={if event.button == 0 { play.press() }}
       >
         if play.is_walking {
-          <LapMeter season={play.season}/>
+          <LapMeter season={play.season} is_waiting={play.is_waiting}/>
         } else {
           <Invitation
             heading={if play.season.has_set_out() { "Paused" } else { "Day {play.season.day()}" }}

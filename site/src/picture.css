@@ -21,3 +21,6 @@ text { text-anchor: middle }
 
 .knot path { fill: var(--honey); stroke: var(--ink); stroke-width: 3; stroke-linejoin: round }
 .knot circle { fill: var(--ink) }
+
+.welcome { fill: none; stroke: var(--honey-dark); stroke-width: 4; animation: welcome 1.4s ease-out infinite }
+@keyframes welcome { from { scale: 0.85 } to { scale: 1.4; opacity: 0 } }

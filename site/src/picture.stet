@@ -30,6 +30,11 @@ pub view Picture(season: Season, pose: Pose, fraction: F64, children: view(), ..
         is_within_reach={@scene.within_reach() == index}
       />
     }
+    if season.day() > 1 and not season.has_set_out() and @scene.aphids.last() is some(newcomer) {
+      <g transform={upright(F64(newcomer.place), outward: perch)}>
+        <circle class="welcome" r="52"/>
+      </g>
+    }
     for place in @guide?.stops else [] {
       if not season.lap.stops.has(place) { <Knot place={place}/> }
     }
