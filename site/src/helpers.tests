@@ -66,7 +66,7 @@ pub fn walk_to(tab: BrowserTab, place: Int) {
   panic("the ant never came to place {place}")
 }
 
-pub fn advice(tab: BrowserTab) -> Text { tab.texts(css(".advice")).join("") }
+pub fn advice_shown(tab: BrowserTab) -> Text { tab.texts(css(".advice")).join("") }
 
 // Walks a lap from the nest to its last place, and presses Space at each of the stops.
 pub fn walk_lap(tab: BrowserTab, stops: [Int]) {

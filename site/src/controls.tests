@@ -1,0 +1,80 @@
+import test_tabs { css, role, wait }
+import ./helpers { ant_position, open_game, wait_beats, walk_to }
+
+with test_tabs
+
+test "a double click on the picture milks once, and a press between aphids costs nothing" {
+  tab = open_game()
+  tab.click("Walk")
+  wait_beats(1)
+  tab.click("Milk")
+  wait_beats(1)
+  tab.double_click(role(:img, "The ant's loop"))
+  wait_beats(2)
+  expect 2.9 < ant_position(tab) < 3.1
+}
+
+test "a pause stops the ant and the filling, and the press that ends it doesn't milk" {
+  tab = open_game()
+  tab.click("Walk")
+  wait_beats(2)
+  tab.click("Pause")
+  wait(20s)
+  tab.click("Walk")
+  expect tab.texts(css(".dye-0 .beats-left")) == ["13"] and 1.9 < ant_position(tab) < 2.1
+}
+
+test "a patient ant waits beside each aphid, with the clock stopped, to be told what to do" {
+  tab = open_game()
+  tab.click("Wait for me")
+  tab.press("space")
+  wait(30s)
+  expect tab.texts(css(".sr-only[role=status]")) == ["Pip can wait 13 beats. Milk or pass?"]
+  tab.press("space")
+  wait(5s)
+  expect tab.texts(css(".sr-only[role=status]")) == ["Moss can wait 26 beats. Milk or pass?"]
+  tab.click("Pass")
+  wait(10s)
+  expect tab.texts(css(".weft .beats")) == ["13"] and 1.9 < ant_position(tab) < 2.2
+  tab.press("n")
+  wait(5s)
+  expect 3.9 < ant_position(tab) < 4.2
+}
+
+test "the pace sets the length of a beat, and is remembered" {
+  tab = open_game()
+  tab.click("Slow")
+  tab.reload()
+  tab.press("space")
+  wait(4s)
+  expect 4.9 < ant_position(tab) < 5.1
+}
+
+test "Space milks wherever the focus is, but not again while it's held" {
+  tab = open_game()
+  tab.press("space")
+  tab.focus("Call the rain")
+  walk_to(tab, 2)
+  tab.key_down("space")
+  walk_to(tab, 4)
+  tab.key_repeat("space")
+  tab.key_up("space")
+  expect tab.count(css(".weft .stop")) == 1
+}
+
+test "P, the help and leaving the window all pause the game" {
+  tab = open_game()
+  tab.press("space")
+  tab.press("p")
+  expect tab.is_visible("Walk")
+  tab.press("space")
+  tab.hide()
+  tab.show()
+  expect tab.is_visible("Walk")
+  tab.press("space")
+  tab.click("How to play")
+  tab.press("space")
+  wait(5s)
+  tab.click("Close")
+  expect tab.is_focused("Walk") and ant_position(tab) < 0.5
+}
