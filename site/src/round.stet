@@ -17,6 +17,13 @@ pub data Rehearsal { scene: Scene, lap: Size = 0, has_spilled: Bool = false }
 
 // She milks if the round says so, and then one beat passes.
 pub fn Rehearsal.next(self, round: Round) -> Rehearsal {
+  // No spill goes unnoticed. If none is reported, then any aphid who was full has been milked.
+  claim result.has_spilled or every aphid in @scene.aphids {
+    not aphid.is_full() or (aphid.place == @scene.ant.place and round.stops(@lap).has(aphid.place))
+  }
+
+  claim result.scene.herd() == @scene.herd()
+
   var scene = copy @scene
   if round.stops(@lap).has(scene.ant.place) { _ = scene.milk() }
   spilled = scene.tick().spilled
