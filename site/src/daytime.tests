@@ -1,5 +1,8 @@
 import test_tabs { css, wait }
-import ./helpers { advice_shown, ant_position, drop_counts, open_game, wait_beats, walk_to }
+import ./helpers {
+  advice_shown, ant_position, drop_counts, open_game, open_saved, played, position_of, wait_beats,
+  walk_to,
+}
 
 with test_tabs
 
@@ -61,7 +64,7 @@ test "the knots of a shown round go one by one as it's followed, and all at once
   tab.press("space")
   walk_to(tab, 2)
   tab.press("space")
-  expect tab.count(css(".knot")) == 1
+  expect tab.count(css(".knot")) == 1 and position_of(tab, ".knot") == 4.0
   walk_to(tab, 0)
   expect tab.count(css(".knot")) == 0 and advice_shown(tab).ends_with("time to milk everyone.")
 }
@@ -86,4 +89,33 @@ test "the loom shows each lap's stops, spills and length, and keeps to the lates
   wait_beats(70)
   expect advice_shown(tab).starts_with("Sticky stems make long laps")
   expect tab.texts(css(".weft .caption")) == ["2", "3", "4", "5", "6", "7", "8", "9"]
+}
+
+test "each ring shows how near its own aphid is to spilling" {
+  tab = open_game()
+  tab.press("space")
+  wait_beats(8)
+  tab.press("p")
+  percents = [0, 1].map(index => {
+    dashes = tab.attribute(css(".dye-{index} .gauge"), "stroke-dasharray") else ""
+    dashes.cut(' ').0.to_float() else 0.0
+  })
+
+  // About 8.5 beats have gone, and they spill on beats 16 and 32.
+  expect 52.0 < percents[0] < 54.0 and 26.0 < percents[1] < 27.0
+}
+
+test "a lap with a stop too many is shown as overlong, and the loom's rows are in walking order" {
+  tab = open_saved(played(:bean, 3))
+  tab.click("Morning: meet Tansy")
+  tab.press("space")
+  for place in [2, 4, 6, 8] {
+    walk_to(tab, place)
+    tab.press("space")
+  }
+
+  expect tab.texts(css(".overlong .detail")) == ["16 of 15 beats"]
+  expect tab.count(css(".token")) == 4 and tab.count(css(".token.excess")) == 1
+  expect tab.texts(css(".loom .name")) == ["Pip", "Moss", "Fern", "Tansy", "Plum"]
+  expect [0, 1, 2, 3, 4].map(row => tab.count(css("[data-row='{row}'] .stop"))) == [1, 1, 1, 1, 0]
 }

@@ -1,5 +1,5 @@
 import test_tabs { BrowserTab, css, wait }
-import ./helpers { advice_shown, open_game, open_saved, places, played, walk_lap }
+import ./helpers { advice_shown, open_game, open_saved, places, played, wait_beats, walk_lap }
 
 with test_tabs
 
@@ -81,4 +81,16 @@ test "the morning names the newcomer, points her out, and says when the herd mus
   expect advice_shown(tab)
     .ends_with("Pip fills in 15, so only 3 stops fit, and the slow ones must take turns.")
   expect places(tab) == [2, 4, 6, 11] and tab.count(css(".welcome")) == 1
+}
+
+test "the evening owns up to help, and to the drops that it cost" {
+  tab = open_game()
+  tab.press("space")
+  wait_beats(7)
+  tab.click("Show me a round")
+  tab.press("space")
+  for _ in 0..2 { walk_lap(tab, [2, 4]) }
+  expect tab.texts(css(".summary > span")) == [
+    "It repeats after 1 lap and 14 beats. You kept it with help, and spilled 3 drops on the way.",
+  ]
 }

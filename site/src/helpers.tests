@@ -48,7 +48,7 @@ pub fn drop_counts(tab: BrowserTab) -> List<Text> { tab.texts(css(".drop-counts 
 pub fn ant_position(tab: BrowserTab) -> F64 { position_of(tab, ".ant") }
 
 // Where something is drawn, in places from the nest. Its transform begins "rotate(DEGREES)".
-fn position_of(tab: BrowserTab, selector: Str) -> F64 {
+pub fn position_of(tab: BrowserTab, selector: Str) -> F64 {
   transform = tab.attribute(css(selector), "transform") else panic("it has no transform")
   (degrees, _) = transform["rotate(".size..].cut(')')
   ((degrees.to_float() else panic("its transform has another form")) - 180.0) / 30.0

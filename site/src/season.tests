@@ -83,3 +83,15 @@ test "whatever came before, a draft that's followed is kept on time" (history: L
 
   expect season.is_evening and season.garden.tally.spilled == spilled
 }
+
+test "yesterday's spills and help aren't counted against today" {
+  var season = Season(:bean, 1)
+  walk_lap(edit season, [])
+  season.show_round()
+  for _ in 0..2 {
+    while not season.is_evening { walk_lap(edit season, everyone(season)) }
+    season.start_next_day()
+  }
+
+  expect season.days.map(day => (day.spilled, day.was_shown)) == [(5, true), (0, false)]
+}
