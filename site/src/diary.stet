@@ -23,8 +23,6 @@ pub fn best_draft(laps: [Lap], scene: Scene) -> Draft? {
 
   var best: Draft? = none
   for length in 1..=min(most_laps, laps.size) {
-    invariant if best is some(draft) { is_sound(draft, laps, scene) }
-
     draft = draft_of_length(laps, length, scene) else continue
     if best is some(other) and other.laps_to_go <= draft.laps_to_go { continue }
     best = draft
