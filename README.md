@@ -51,8 +51,8 @@ following it, and that it counts as kept only if the latest laps are that round 
 
 - That a place and a round are always found for a newcomer, on generated seeds. If none were, the
   page would report an error and place nobody.
-- That good rounds aren't refused. The rehearsal is compared with a timetable that's worked out
-  separately, and the search with trying every short round.
+- That good rounds aren't refused. On small herds, the rehearsal is compared with a timetable that's
+  worked out separately, and the search is compared with trying every round of one or two laps.
 - What stops and sticky places cost, and that each lap is recorded as it was walked.
 - That a reload brings back the same herd and counts.
 - Everything that's drawn or said: the counts, the forecast, the knots, the loom and the cloth. Page

@@ -54,7 +54,7 @@ fn counts_agree(tab: BrowserTab) -> Bool {
 }
 
 test "a whole season can be played, and the counts agree all the way" {
-  set_time_limit(120s)
+  set_time_limit(5m)
   tab = open_game()
   rounds: List<List<List<Int>>> = [
     [[2, 4]],

@@ -1,4 +1,4 @@
-.cloth { display: block; width: 100%; overflow: visible }
+.cloth { display: block; width: 100%; max-height: max(15rem, 100dvh - 25rem); overflow: visible }
 path { fill: none; stroke-linecap: round }
 text { fill: var(--paper); font: 19px var(--font-heading); dominant-baseline: middle }
 .name { font-style: italic; font-size: 22px; text-anchor: end }

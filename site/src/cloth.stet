@@ -1,5 +1,5 @@
 // A kept round as a woven timetable. Time runs across, with one upright thread for each beat, and
-// each aphid has a band. It's drawn in beats and bands, and then stretched to fit.
+// each aphid has a band.
 import ./aphid { Aphid, capacity }
 import ./names { in_walking_order, name }
 import ./round { Round }

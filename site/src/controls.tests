@@ -1,4 +1,4 @@
-import test_tabs { css, role, wait }
+import test_tabs { css, open_blank_tab, role, wait }
 import ./helpers { ant_position, open_game, wait_beats, walk_to }
 
 with test_tabs
@@ -77,4 +77,15 @@ test "P, the help and leaving the window all pause the game" {
   wait(5s)
   tab.click("Close")
   expect tab.is_focused("Walk") and ant_position(tab) < 0.5
+}
+
+test "a tap on the picture sets the ant walking, but a finger that scrolls the page doesn't" {
+  tab = open_blank_tab()
+  tab.add_touch_screen()
+  tab.visit("/")
+  tab.finger_down(css(".picture"), 200.0, 200.0)
+  tab.cancel_touch()
+  expect tab.is_visible("Walk")
+  tab.tap(css(".picture"))
+  expect tab.is_visible("Milk")
 }

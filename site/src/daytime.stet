@@ -10,12 +10,15 @@ import ./play
 
 pub view Daytime() {
   <div class="daytime">
+    // Milking can't wait for a click. Setting out does, so that a finger can scroll past the
+    // picture.
     <div class="stage" class.walking={play.is_walking}>
       <Picture
         season={play.season}
         pose={play.pose}
         fraction={play.fraction}
-        on.pointerdown={if event.button == 0 { play.press() }}
+        on.pointerdown={if play.is_walking and event.button == 0 { play.press() }}
+        on.click={if not play.is_walking { play.press() }}
       >
         if play.is_walking {
           <LapMeter season={play.season} is_waiting={play.is_waiting}/>

@@ -94,3 +94,10 @@ test "the evening owns up to help, and to the drops that it cost" {
     "It repeats after 1 lap and 14 beats. You kept it with help, and spilled 3 drops on the way.",
   ]
 }
+
+test "the way on is in sight on a small laptop, under the tallest cloth" {
+  tab = open_saved(played(:thistle, 4))
+  tab.resize(1280, 680)
+  button = tab.bounding_box("Raise a new herd")
+  expect button.y + button.height <= 680.0
+}

@@ -4,7 +4,8 @@ import ./aphid { place_count }
 import ./geometry { along, path_along, upright }
 import ./plant { Plant }
 
-// Each stem is drawn from one position to the next, and its tip leaves the loop to bear a flower.
+// A stalk leaves the loop at each of these positions, and bears a flower in a corner of the
+// picture.
 const flower_positions = [1.45, 4.5, 7.5, 10.55]
 
 pub view Scenery(plant: Plant) {
