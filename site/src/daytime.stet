@@ -12,14 +12,14 @@ pub view Daytime() {
   <div class="daytime">
     // Milking can't wait for a click. Setting out does, so that a finger can scroll past the
     // picture.
-    <div class="stage" class.walking={play.is_walking}>
-      <Picture
-        season={play.season}
-        pose={play.pose}
-        fraction={play.fraction}
-        on.pointerdown={if play.is_walking and event.button == 0 { play.press() }}
-        on.click={if not play.is_walking { play.press() }}
-      >
+    <div
+      class="stage"
+      class.walking={play.is_walking}
+      role="presentation"
+      on.pointerdown={if play.is_walking and event.button == 0 { play.press() }}
+      on.click={if not play.is_walking { play.press() }}
+    >
+      <Picture season={play.season} pose={play.pose} fraction={play.fraction}>
         if play.is_walking {
           <LapMeter season={play.season} is_waiting={play.is_waiting}/>
         } else {

@@ -11,11 +11,11 @@ import ./season { Season }
 const perch = 62.0
 
 // `fraction` is how much of the current beat has gone. The children are drawn over the rest.
-pub view Picture(season: Season, pose: Pose, fraction: F64, children: view(), ...svg) {
+pub view Picture(season: Season, pose: Pose, fraction: F64, children: view()) {
   live scene = season.garden.scene
   live guide = season.guide()
 
-  <svg class="picture" viewBox="-400 -400 800 800" role="img" aria-label="The ant's loop" ...>
+  <svg class="picture" viewBox="-400 -400 800 800" role="img" aria-label="The ant's loop">
     <Scenery plant={season.plant}/>
     for place, crossings in @scene.stickiness key place {
       if crossings > 0 { <Puddle place={place} crossings={crossings}/> }
