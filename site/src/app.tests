@@ -1,7 +1,7 @@
 import test_tabs { BrowserTab, css, wait }
 import ./helpers {
-  drop_counts, open_first_visit, open_game, open_saved, places, played, wait_beats, walk_lap,
-  walk_to,
+  drop_counts, first_version_save, open_first_visit, open_game, open_saved, open_saved_text, places,
+  played, wait_beats, walk_lap, walk_to,
 }
 
 with test_tabs
@@ -16,6 +16,14 @@ test "a reload keeps the herd, and goes back to the latest evening" {
   evening = tab.screen()
   tab.reload()
   expect tab.screen() == evening and tab.count(css(".dots .kept")) == 1
+}
+
+test "the page shows the first version's save with the filling times that were played" {
+  tab = open_saved_text(first_version_save)
+  expect tab.texts(css(".band .name"))
+    == ["Pip", "Wren", "Plum", "Tansy", "Moss", "Briar", "Sloe", "Fern"]
+  expect tab.texts(css(".band .filling-time")) == ["16", "40", "65", "71", "18", "74", "69", "35"]
+  expect drop_counts(tab) == ["319", "0", "0", "319"]
 }
 
 test "a save that can't be read gives a new game" {

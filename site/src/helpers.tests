@@ -1,6 +1,7 @@
-// Helpers for the page tests.
+// Helpers that several test files share.
 import json
 import test_tabs { BrowserTab, css, open_tab, wait }
+import ./aphid { Aphid }
 import ./plant { Plant }
 import ./progress { Progress }
 import ./season { Season }
@@ -30,13 +31,31 @@ pub fn played(plant: Plant, days: Int, seed: Int = 1) -> Season {
   season
 }
 
+pub fn places_and_times(herd: [Aphid]) -> List<(Int, Int)> {
+  herd.map(aphid => (Int(aphid.place), Int(aphid.filling_time)))
+}
+
+// The first version wrote this, at the end of a season on the thistle.
+pub const first_version_save = """
+  \{"plant":"thistle","seasons":[\{"plant":"thistle","seed":77,"days":[
+  \{"round":\{"laps":[[2,4,8,11],[2,6,8]]},"spilled":0,"was_shown":false},
+  \{"round":\{"laps":[[2,4,8,11],[2,6,8,10]]},"spilled":0,"was_shown":false},
+  \{"round":\{"laps":[[2,4,8,11],[2,8,10,11],[2,6,8,9]]},"spilled":0,"was_shown":false},
+  \{"round":\{"laps":[[2,3,8,11],[2,4,8,10],[2,3,8,11],[2,6,8,9]]},"spilled":0,"was_shown":false}
+  ],"collected":319}]}
+  """
+
+pub fn open_saved_text(text: Str) -> BrowserTab {
+  tab = open_first_visit()
+  tab.store(:local, "progress", text)
+  tab.reload()
+  tab
+}
+
 pub fn open_saved(season: Season) -> BrowserTab {
   var progress = Progress { plant: season.plant }
   progress.record(season)
-  tab = open_first_visit()
-  tab.store(:local, "progress", json.encode(progress))
-  tab.reload()
-  tab
+  open_saved_text(json.encode(progress))
 }
 
 // The bean's first morning, with Pip at place 2 filling in 15, and Moss at place 4 filling in 31.

@@ -13,6 +13,9 @@ pub table Plant | title: Str   | founders: Int {
 // The least and the greatest filling time of each aphid, in the order in which they come. The first
 // is the quickest, and so sets how many stops a lap can hold. The rest are chosen so that the last
 // day takes a round of two laps on the bean, three on the rose and four on the thistle.
+//
+// A saved herd is made again from its seed, so these ranges, and the way that a seed picks times
+// and places, are part of the saved format. Other herds need a new plant.
 fn filling_times(plant: Plant) -> List<(Int, Int)> {
   match plant {
     :bean => [(15, 15), (30, 34), (45, 50), (35, 40), (51, 58)]

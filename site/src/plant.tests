@@ -1,3 +1,5 @@
+import ./helpers { places_and_times }
+
 // The laps in each day's verified round, for as long as aphids keep coming.
 fn round_lengths(plant: Plant, seed: Int) -> List<Int> {
   var garden = Garden(), lengths = List<Int>()
@@ -29,5 +31,34 @@ test "a seed decides the herd, and no two of its aphids fill at the same rate" {
   for plant in Plant.all {
     herd = whole_herd(plant, 7)
     expect Set.of(herd.map(aphid => aphid.filling_time)).size == herd.size
+  }
+}
+
+// The place and filling time of each aphid, as the first version chose them. Players have seeds in
+// their saves, so this is never to be brought into line with the code.
+fn first_version_herd(plant: Plant, seed: Int) -> List<(Int, Int)> {
+  ranges: List<(Int, Int)> = match plant {
+    :bean => [(15, 15), (30, 34), (45, 50), (35, 40), (51, 58)]
+    :rose => [(16, 16), (17, 19), (32, 38), (48, 50), (54, 56), (51, 53), (57, 62)]
+    :thistle => [(16, 16), (17, 19), (32, 35), (64, 66), (70, 73), (67, 69), (74, 78), (36, 40)]
+  }
+
+  var places = List<Int>(), times = List<Int>()
+  for index, range in ranges {
+    var rng = random.stream(seed, index)
+    times.push(range.0 + rng.below(range.1 - range.0 + 1))
+    var free = List.filled_by(10, i => Int(i) + 2).filter(place => not places.has(place))
+    if index > 0 { rng.shuffle(edit free) }
+    emptiest = free.min_by(place => places.count(other => other == place - 1 or other == place + 1))
+    places.push(emptiest else panic("the loop is full"))
+  }
+
+  List.filled_by(places.size, i => (places[i], times[i]))
+}
+
+test "a seed gives the herd that it gave in the first version" (seed: Int) {
+  set_time_limit(120s)
+  for plant in Plant.all {
+    expect places_and_times(whole_herd(plant, seed)) == first_version_herd(plant, seed)
   }
 }

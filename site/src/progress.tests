@@ -1,4 +1,4 @@
-import ./helpers { played }
+import ./helpers { first_version_save, places_and_times, played }
 import ./round { Round }
 
 fn saved_after(days: Int) -> Progress {
@@ -37,4 +37,28 @@ test "a tab that's behind doesn't undo another's days, but a new herd replaces t
 
 test "no saved text can make the page panic" (progress: Progress) {
   _ = progress.season(progress.plant)
+}
+
+// The herd of a saved season, once the mornings that are still to come have brought the rest.
+fn whole_herd(text: Str) -> List<(Int, Int)> {
+  progress = json.decode<Progress>(text)
+  saved = progress.season(progress.plant) else panic("it was lost")
+  var garden = saved.garden
+  while saved.plant.bring_aphid(edit garden, saved.seed) {}
+  places_and_times(garden.scene.aphids)
+}
+
+// These texts and herds were taken from the first version. If this fails, a player's aphids have
+// changed, so mend the code and leave the figures.
+test "a game that the first version saved goes on with the same aphids" {
+  expect whole_herd(first_version_save)
+    == [(2, 16), (8, 18), (11, 35), (4, 65), (6, 71), (10, 69), (9, 74), (3, 40)]
+
+  rose = `{"plant":"rose","seasons":[{"plant":"rose","seed":999999999,"days":[`
+    + `{"round":{"laps":[[2,5,8,10]]},"spilled":0,"was_shown":false},`
+    + `{"round":{"laps":[[2,5,8,10],[2,5,7]]},"spilled":0,"was_shown":false}],"collected":71}]}`
+  expect whole_herd(rose) == [(2, 16), (5, 17), (8, 33), (10, 48), (7, 55), (4, 51), (11, 60)]
+
+  bean = `{"plant":"bean","seasons":[{"plant":"bean","seed":482913507,"days":[],"collected":0}]}`
+  expect whole_herd(bean) == [(2, 15), (8, 30), (5, 49), (10, 37), (11, 58)]
 }
