@@ -27,6 +27,14 @@ test "a saved round that wouldn't hold is refused, and so is a day too many" {
   expect overlong.season(:rose) is none
 }
 
+test "a saved round that lists a stop many times is refused" {
+  var progress = Progress {}
+  progress.record(played(:bean, 1))
+  expect progress.season(:bean) is not none
+  progress.seasons[0].days[0].round.laps = [[2, 4, 2, 2, 2, 2, 2, 2, 2, 2, 2, 2, 2, 2, 2, 2]]
+  expect progress.season(:bean) is none
+}
+
 test "a tab that's behind doesn't undo another's days, but a new herd replaces them" {
   var progress = saved_after(3)
   progress.record(played(:rose, 1))

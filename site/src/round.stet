@@ -1,6 +1,6 @@
 // A round is a routine of a few laps that the ant repeats. This file decides whether a round can
 // be kept, by rehearsing it under the very rules that the player plays by.
-import ./aphid { Place, place_count }
+import ./aphid { Aphid, Place, place_count }
 import ./scene { Scene }
 
 // Each lap lists the places where the ant stops.
@@ -11,6 +11,28 @@ pub fn Round.beats(self) -> Int { @laps.sum(stops => place_count + stops.size) }
 
 // The stops of a lap, counted from 0, when the round is walked over and over.
 pub fn Round.stops(self, lap: Size) -> read List<Place> { @laps[lap % @laps.size] }
+
+// Each lap lists just the stops that the ant would make: every one is at an aphid, and they're in
+// walking order, with none twice.
+pub spec fn lists_real_stops(round: Round, herd: [Aphid]) -> Bool {
+  every stops in round.laps {
+    (every later in 0..stops.size {
+      every earlier in 0..later { stops[earlier] < stops[later] }
+    })
+      and every stop in stops {
+        any aphid in herd { aphid.place == stop }
+      }
+  }
+}
+
+fn are_real_stops(stops: [Place], herd: [Aphid]) -> Bool {
+  for i, stop in stops {
+    if i > 0 and stop <= stops[i - 1] { return false }
+    if not herd.any(aphid => aphid.place == stop) { return false }
+  }
+
+  true
+}
 
 // An ant who follows a round without a slip.
 pub data Rehearsal { scene: Scene, lap: Size = 0, has_spilled: Bool = false }
@@ -57,8 +79,12 @@ pub fn Rehearsal.later(self, round: Round, beats: Int) -> Rehearsal {
 // Rehearses the round twice. If nothing spills, and the second time ends just as the first did,
 // then so will every time after that.
 pub fn can_keep(scene: Scene, round: Round) -> Bool {
-  claim if result { never_spills(scene, round) }
+  claim if result {
+    never_spills(scene, round) and lists_real_stops(round, scene.aphids)
+  }
 
+  // A rehearsal would pass over any other stop, and yet `beats` would count it.
+  if not round.laps.all(stops => are_real_stops(stops, scene.aphids)) { return false }
   start = Rehearsal { scene }
   once = start.later(round, round.beats())
   twice = once.later(round, round.beats())

@@ -28,6 +28,18 @@ test "a good round is refused if an aphid will spill before it first reaches her
   expect not can_keep(scene, Round { laps: [[2, 5], [2, 9]] })
 }
 
+// Each of these has stops that cost nothing, and would seem to take a whole number of real rounds.
+test "a round is refused unless its stops are the ones that the ant would make" {
+  scene = Scene([Aphid(2, 15), Aphid(4, 31)])
+  expect can_keep(scene, Round { laps: [[2, 4]] })
+  expect not can_keep(scene, Round { laps: [[2, 4] + List.filled(14, Place(2))] })
+  expect not can_keep(scene, Round { laps: [[2] + List.filled(15, Place(4))] })
+  expect not can_keep(scene, Round { laps: [[4, 2]] })
+
+  everywhere: List<Place> = [0, 1, 2, 3, 4, 5, 6, 7, 8, 9, 10, 11]
+  expect not can_keep(scene, Round { laps: [everywhere, everywhere[..10]] + [everywhere] })
+}
+
 type Time = Int where 12 <= it <= 50
 type LapCount = Int where 1 <= it <= 3
 type Resident { filling_time: Time, is_milked: [Bool; 3] }
