@@ -18,6 +18,19 @@ test "a reload keeps the herd, and goes back to the latest evening" {
   expect tab.screen() == evening and tab.count(css(".dots .kept")) == 1
 }
 
+test "a reload forgets the drops of an unfinished first day, even if its herd was saved again" {
+  tab = open_game()
+  tab.press("space")
+  wait_beats(14)
+  tab.press("space")
+  tab.click("Call the rain")
+  tab.click("Rose")
+  tab.click("Broad bean")
+  expect drop_counts(tab) == ["4", "2", "0", "6"]
+  tab.reload()
+  expect drop_counts(tab) == ["0", "0", "0", "0"]
+}
+
 test "the page shows the first version's save with the filling times that were played" {
   tab = open_saved_text(first_version_save)
   expect tab.texts(css(".band .name"))

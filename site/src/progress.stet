@@ -20,8 +20,10 @@ pub fn Progress.season(self, plant: Plant) -> Season? {
   season.resume(plant, saved.seed, saved.days, saved.collected)
 }
 
-// Records a season that's new, or has just reached an evening.
+// Records a season that's on its first day, or has just reached an evening.
 pub fn Progress.record(edit self, latest: Season) {
+  require latest.is_evening or latest.days.is_empty()
+
   // Another tab may have gone further with the same herd.
   if @season(latest.plant) is some(other) {
     if other.seed == latest.seed and other.days.size > latest.days.size { return }
@@ -32,6 +34,6 @@ pub fn Progress.record(edit self, latest: Season) {
     plant: latest.plant,
     seed: latest.seed,
     days: latest.days,
-    collected: latest.garden.tally.collected,
+    collected: if latest.is_evening { latest.garden.tally.collected } else { 0 },
   })
 }

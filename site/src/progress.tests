@@ -35,6 +35,17 @@ test "a saved round that lists a stop many times is refused" {
   expect progress.season(:bean) is none
 }
 
+test "a count that the first version saved with no finished day is dropped, but not the herd" {
+  progress = Progress { seasons: [SavedSeason { plant: :bean, seed: 1, days: [], collected: 4 }] }
+  expect progress.season(:bean) == played(:bean, 0)
+}
+
+test "a save is refused if its counts leave no room for another day's drops" {
+  var progress = saved_after(1)
+  progress.seasons[0].collected = 1 << 56
+  expect progress.season(:rose) is none
+}
+
 test "a tab that's behind doesn't undo another's days, but a new herd replaces them" {
   var progress = saved_after(3)
   progress.record(played(:rose, 1))

@@ -6,6 +6,9 @@ import ./garden { Garden }
 import ./plant { Plant }
 import ./round { Round, can_keep }
 
+// Nobody could make this many drops. A save that has more might leave no room to go on counting.
+const most_saved_drops = 1_000_000_000_000
+
 // A finished day: the round that was kept, the drops that were lost, and whether the page helped.
 pub data Day { round: Round, spilled: Size, was_shown: Bool }
 
@@ -47,7 +50,11 @@ pub fn resume(plant: Plant, seed: Int, days: [Day], collected: Size) -> Season? 
     season.is_evening = true
   }
 
-  season.garden.carry_over(collected, try Size.of(days.sum(day => day.spilled)))
+  // Before the first evening there's nothing to keep, though the first version could save a count.
+  if days.is_empty() { return season }
+  spilled = days.sum(day => day.spilled)
+  if collected + spilled > most_saved_drops { return none }
+  season.garden.carry_over(collected, spilled)
   season
 }
 
