@@ -1,10 +1,27 @@
 // What outlasts a reload: each plant's season, as it stood on its latest evening.
 import json { Json }
+import ./aphid { FillingTime, Perch }
 import ./plant { Plant }
 import ./season { Day, Season }
 
-// The herd isn't saved. It's placed again from the seed, and so is verified again.
-pub data SavedSeason { plant: Plant, seed: Int, days: List<Day>, collected: Size }
+pub data SavedAphid { place: Perch, filling_time: FillingTime }
+
+// The herd is placed again from the seed, and so is verified again. It then has to match `herd`,
+// which is the one that was played. The first version's saves don't have that.
+pub data SavedSeason {
+  plant: Plant,
+  seed: Int,
+  days: List<Day>,
+  collected: Size,
+  herd: List<SavedAphid> = [],
+}
+
+fn saved_herd(season: Season) -> List<SavedAphid> {
+  season.garden.scene.aphids.map(aphid => SavedAphid {
+    place: aphid.place,
+    filling_time: aphid.filling_time,
+  })
+}
 
 pub data Progress { plant: Plant = :bean, seasons: List<SavedSeason> = [] }
 
@@ -17,7 +34,8 @@ pub fn Progress.saved(self, plant: Plant) -> SavedSeason? {
 // The plant's season, unless there's none or it doesn't make sense.
 pub fn Progress.season(self, plant: Plant) -> Season? {
   saved = try @saved(plant)
-  season.resume(plant, saved.seed, saved.days, saved.collected)
+  resumed = try season.resume(plant, saved.seed, saved.days, saved.collected)
+  if saved.herd.is_empty() or saved.herd == saved_herd(resumed) { resumed } else { none }
 }
 
 // Records a season that's on its first day, or has just reached an evening.
@@ -35,5 +53,6 @@ pub fn Progress.record(edit self, latest: Season) {
     seed: latest.seed,
     days: latest.days,
     collected: if latest.is_evening { latest.garden.tally.collected } else { 0 },
+    herd: saved_herd(latest),
   })
 }

@@ -46,6 +46,27 @@ test "a save is refused if its counts leave no room for another day's drops" {
   expect progress.season(:rose) is none
 }
 
+test "a save is refused if its seed doesn't give the herd that was played" {
+  progress = saved_after(2)
+  expect progress.seasons[0].herd.size == 5
+
+  // Its rounds would still hold for these, so only the herd can tell.
+  var slower = copy progress
+  slower.seasons[0].herd[4].filling_time += 1
+  expect slower.season(:rose) is none
+
+  var moved = saved_after(0)
+  moved.seasons[0].seed = 2
+  expect moved.season(:rose) is none
+}
+
+test "a first version's save gains its herd on the next evening" {
+  var progress = saved_after(1)
+  progress.seasons[0].herd = []
+  progress.record(played(:rose, 2))
+  expect progress == saved_after(2)
+}
+
 test "a tab that's behind doesn't undo another's days, but a new herd replaces them" {
   var progress = saved_after(3)
   progress.record(played(:rose, 1))
