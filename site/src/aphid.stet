@@ -23,6 +23,8 @@ pub type Aphid {
   claim 0 <= @age <= @filling_time
 
 pub fn Aphid.new(place: Perch, filling_time: FillingTime) -> Aphid {
+  claim result.place == place and result.filling_time == filling_time and result.age == 0
+
   Aphid { place, filling_time, age: 0 }
 }
 
@@ -37,7 +39,7 @@ pub fn Aphid.emptied(self) -> Aphid {
 // The same aphid a beat later. If she was full already, she has flicked her drops away.
 pub fn Aphid.older(self) -> Aphid {
   claim result.place == @place and result.filling_time == @filling_time
-  claim result.age == if @is_full() { 0 } else { @age + 1 }
+  claim result.age == if @age == @filling_time { 0 } else { @age + 1 }
 
   if @is_full() { @emptied() } else { Aphid { ..self, age: @age + 1 } }
 }
@@ -46,6 +48,7 @@ pub fn Aphid.older(self) -> Aphid {
 pub fn Aphid.drops(self) -> Int {
   claim 0 <= result <= capacity
   claim (result == capacity) == @is_full()
+  claim result * @filling_time <= 5 * @age < (result + 1) * @filling_time
 
   @age * capacity / @filling_time
 }

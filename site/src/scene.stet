@@ -28,10 +28,15 @@ pub type Scene {
   pub readonly stickiness: [Int; place_count],
   pub readonly ant: Ant,
 }
+  claim @ant.beats_here < @ant.stay()
+  claim every place in 0..place_count { 0 <= @stickiness[place] <= sticky_crossings }
+  // Nothing holds her up at the nest, so she's there for just one beat of each lap.
+  claim @stickiness[0] == 0 and if @ant.place == 0 { @ant == Ant {} }
 
 // The start of a day, with the ant at her nest, the stems clean and every aphid empty.
 pub fn Scene.new(herd: [Aphid]) -> Scene {
-  claim result.drops_held() == 0
+  claim result.drops_held() == 0 and result.aphids == herd.map(aphid => aphid.emptied())
+  claim result.ant == Ant {} and every place in 0..place_count { result.stickiness[place] == 0 }
 
   Scene { aphids: herd.map(aphid => aphid.emptied()), stickiness: [0; place_count], ant: Ant {} }
 }
@@ -43,6 +48,10 @@ pub fn Scene.drops_held(self) -> Int { @aphids.sum(aphid => aphid.drops()) }
 
 // The index of the aphid whom a press would milk. The ant milks each just once as she goes by.
 pub fn Scene.within_reach(self) -> Int? {
+  claim (result is not none)
+    == (not @ant.has_milked and any aphid in @aphids { aphid.place == @ant.place })
+  claim if result is some(index) { @aphids[index].place == @ant.place }
+
   if @ant.has_milked { return none }
   @aphids.find_where(aphid => aphid.place == @ant.place)
 }
@@ -52,12 +61,15 @@ pub fn Scene.milk(edit self) -> Tally {
   claim @herd() == old @herd()
   claim result == Tally { collected: old @drops_held() - @drops_held() }
   claim if old @within_reach() is some(index) {
-    @aphids[index].age == 0 and @ant.stay() == old @ant.stay() + 1
+    @aphids[index].age == 0
+      and @ant.stay() == old @ant.stay() + 1
+      and @ant == Ant { ..old @ant, has_milked: true }
   } else {
     identical(self, old self)
   }
 
-  // No other aphid is touched.
+  // No other aphid is touched, and nor are the stems.
+  claim @stickiness == old @stickiness
   claim every i, aphid in old @aphids { aphid.place == @ant.place or @aphids[i] == aphid }
 
   index = @within_reach() else return Tally {}
@@ -75,6 +87,14 @@ pub fn Scene.tick(edit self) -> Tally {
 
   // Drops are spilled by the aphids who were full already, and by no others.
   claim result.spilled == capacity * (old @aphids).count(aphid => aphid.is_full())
+  claim @aphids == (old @aphids).map(aphid => aphid.older())
+  claim @ant == next_ant(old self)
+
+  // A spill makes the place before the aphid sticky for two crossings, and only crossing wears it.
+  claim every place in 0..place_count {
+    is_splashed = any aphid in old @aphids { aphid.is_full() and aphid.place == place + 1 }
+    @stickiness[place] == if is_splashed { 2 } else { crossings_left(old self, place) }
+  }
 
   made = @aphids.sum(aphid => aphid.drops_forming())
   spilled = @aphids.sum(aphid => aphid.drops_spilling())
@@ -87,7 +107,34 @@ pub fn Scene.tick(edit self) -> Tally {
   Tally { made, spilled }
 }
 
+// The ant a beat later. She goes round twelve places in order, and spends a beat on each, with one
+// more if she stops to milk, and one more if it was sticky when she stepped onto it.
+pub spec fn next_ant(scene: Scene) -> Ant {
+  ant = scene.ant
+  is_held_up = match ant.beats_here {
+    0 => ant.has_milked or ant.is_wading
+    1 => ant.has_milked and ant.is_wading
+    else => false
+  }
+
+  if is_held_up {
+    return Ant { ..ant, beats_here: if ant.beats_here == 0 { 1 } else { 2 } }
+  }
+
+  place = if ant.place == 11 { 0 } else { ant.place + 1 }
+  Ant { place, beats_here: 0, is_wading: scene.stickiness[place] > 0, has_milked: false }
+}
+
+// How many more crossings a place will slow, once the ant has taken her next beat.
+pub spec fn crossings_left(scene: Scene, place: Place) -> Int {
+  steps_on = scene.ant.place != place and next_ant(scene).place == place
+  max(0, scene.stickiness[place] - if steps_on { 1 } else { 0 })
+}
+
 fn Scene.move_ant(edit self) {
+  claim @ant == next_ant(old self) and @aphids == old @aphids
+  claim every place in 0..place_count { @stickiness[place] == crossings_left(old self, place) }
+
   if @ant.beats_here + 1 < @ant.stay() {
     @ant.beats_here += 1
     return
