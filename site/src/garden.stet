@@ -1,7 +1,7 @@
 // The garden that's played in. The brief's three rules are claims here, and since other files can't
 // write its fields, nothing that the page does can break them.
-import ./aphid { Aphid }
-import ./round { Round, can_keep, never_spills }
+import ./aphid { Aphid, capacity }
+import ./round { Round, can_keep, lists_real_stops, never_spills }
 import ./scene { Scene }
 import ./tally { Tally }
 
@@ -16,8 +16,17 @@ pub type Garden {
   claim @tally.made >= 0 and @tally.collected >= 0 and @tally.spilled >= 0
   // From the start of a day, the herd can always be kept from spilling.
   claim never_spills(Scene(@scene.herd()), @known_round)
+  claim lists_real_stops(@known_round, @scene.herd())
   // No two aphids share a place.
-  claim are_apart(@scene.herd())
+  claim every i, one in @scene.aphids {
+    every j, other in @scene.aphids { i == j or one.place != other.place }
+  }
+  // No method, even one that's added later, changes an aphid's filling time or her place.
+  claim every method { @scene.herd().starts_with(old @scene.herd()) }
+  // Only a newcomer changes the herd or the known round.
+  claim every method except [welcome] {
+    @scene.herd() == old @scene.herd() and @known_round == old @known_round
+  }
 
 fn are_apart(herd: [Aphid]) -> Bool {
   every later in 0..herd.size {
@@ -37,8 +46,9 @@ pub fn Garden.new() -> Garden {
 
 // Lets a beat pass, and returns what happened to the drops in it.
 pub fn Garden.tick(edit self) -> Tally {
-  claim @scene.herd() == old @scene.herd()
+  claim @scene == (old @scene).ticked()
   claim @tally == (old @tally).plus(result) and result.collected == 0
+  claim result.spilled == capacity * (old @scene.aphids).count(aphid => aphid.is_full())
 
   change = @scene.tick()
   @tally = @tally.plus(change)
@@ -47,7 +57,9 @@ pub fn Garden.tick(edit self) -> Tally {
 
 // Milks the aphid beside the ant, if there is one, and returns how many drops that gave.
 pub fn Garden.milk(edit self) -> Int {
-  claim @scene.herd() == old @scene.herd()
+  claim @scene == (old @scene).milked()
+  claim result
+    == if old @scene.within_reach() is some(i) { (old @scene).aphids[i].drops() } else { 0 }
   claim @tally == (old @tally).plus(Tally { collected: result })
 
   change = @scene.milk()
@@ -76,6 +88,8 @@ pub fn Garden.gather(edit self) {
 // Adds the counts from the days before a reload.
 pub fn Garden.carry_over(edit self, collected: Size, spilled: Size) {
   claim @scene == old @scene
+  claim @tally.collected == old @tally.collected + collected
+  claim @tally.spilled == old @tally.spilled + spilled
 
   @tally = @tally.plus(Tally { made: collected + spilled, collected, spilled })
 }
@@ -86,7 +100,10 @@ pub fn Garden.welcome(edit self, newcomer: Aphid, round: Round) -> Bool {
   spec enlarged = old @scene.herd() + [newcomer.emptied()]
   claim result == (are_apart(enlarged) and can_keep(Scene(enlarged), round))
   claim if result {
-    @scene.herd() == enlarged and never_spills(@scene, round) and @known_round == round
+    @scene == Scene(enlarged)
+      and @scene.herd() == enlarged
+      and never_spills(@scene, round)
+      and @known_round == round
   } else {
     identical(self, old self)
   }

@@ -46,6 +46,16 @@ pub fn Rehearsal.next(self, round: Round) -> Rehearsal {
 
   claim result.scene.herd() == @scene.herd()
 
+  spec ready = if round.laps[@lap % round.laps.size].has(@scene.ant.place) {
+    @scene.milked()
+  } else {
+    @scene
+  }
+
+  claim result.scene == ready.ticked()
+  claim result.has_spilled == (@has_spilled or ready.aphids.any(aphid => aphid.is_full()))
+  claim result.lap == if result.scene.ant.place == 0 { (@lap + 1) % round.laps.size } else { @lap }
+
   var scene = copy @scene
   if round.stops(@lap).has(scene.ant.place) { _ = scene.milk() }
   spilled = scene.tick().spilled

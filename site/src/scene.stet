@@ -107,6 +107,19 @@ pub fn Scene.tick(edit self) -> Tally {
   Tally { made, spilled }
 }
 
+// A claim can't call `milk` or `tick`, so it uses these to say that other code does the same.
+pub fn Scene.milked(self) -> Scene {
+  var scene = copy self
+  _ = scene.milk()
+  scene
+}
+
+pub fn Scene.ticked(self) -> Scene {
+  var scene = copy self
+  _ = scene.tick()
+  scene
+}
+
 // The ant a beat later. She goes round twelve places in order, and spends a beat on each, with one
 // more if she stops to milk, and one more if it was sticky when she stepped onto it.
 pub spec fn next_ant(scene: Scene) -> Ant {
