@@ -3,6 +3,8 @@ import random
 import ./aphid { Aphid, FillingTime, Perch, place_count }
 import ./garden { Garden }
 import ./planner { find_round }
+import ./scene { Scene }
+import ./tally { Tally }
 
 pub table Plant | title: Str   | founders: Int {
   bean          | "Broad bean" | 2
@@ -30,6 +32,16 @@ pub fn Plant.day_count(self) -> Int { filling_times(self).size - @founders + 1 }
 // Brings the plant's next aphid to the first place where the garden verifies a round for her.
 // Returns false if there's no such place. The same seed always gives the same herd.
 pub fn Plant.bring_aphid(self, edit garden: Garden, seed: Int) -> Bool {
+  claim if result {
+    garden.scene.aphids.size == old garden.scene.aphids.size + 1
+      and garden.scene.herd().starts_with(old garden.scene.herd())
+      and garden.scene == Scene(garden.scene.herd())
+      and garden.tally
+        == (old garden.tally).plus(Tally { collected: old garden.scene.drops_held() })
+  } else {
+    identical(garden, old garden)
+  }
+
   herd = garden.scene.herd()
   (least, greatest) = filling_times(self).get(herd.size) else return false
   var rng = random.stream(seed, herd.size)

@@ -1,10 +1,12 @@
 // A season on one plant. Each day ends when the player keeps a round, and the next brings a
 // newcomer.
-import ./aphid { Aphid, Place }
+import ./aphid { Aphid, Place, capacity }
 import ./diary { Draft, Lap, best_draft, most_laps }
 import ./garden { Garden }
 import ./plant { Plant }
 import ./round { Round, can_keep }
+import ./scene { Scene }
+import ./tally { Tally }
 
 // Nobody could make this many drops. A save that has more might leave no room to go on counting.
 const most_saved_drops = 1_000_000_000_000
@@ -26,8 +28,32 @@ pub type Season {
   was_shown: Bool = false,
   pub readonly is_guided: Bool = false,
 }
+  // Each morning after the first brings just one aphid.
+  claim @garden.scene.aphids.size
+    == @plant.founders + @days.size - (if @is_evening { 1 } else { 0 })
+  claim if @is_evening {
+    not @days.is_empty() and @garden.scene == Scene(@garden.scene.herd())
+  }
+  // No method changes an aphid's filling time or her place, or a day that's finished.
+  claim every method {
+    @plant == old @plant
+      and @seed == old @seed
+      and @days.starts_with(old @days)
+      and @garden.scene.herd().starts_with(old @garden.scene.herd())
+  }
+
+// The day has yet to begin: the ant is at her nest, every aphid is empty, and no lap is recorded.
+pub spec fn is_dawn(season: Season) -> Bool {
+  not season.is_evening
+    and season.garden.scene == Scene(season.garden.scene.herd())
+    and season.laps.is_empty()
+    and season.lap == Lap {}
+}
 
 pub fn Season.new(plant: Plant, seed: Int) -> Season {
+  claim result.plant == plant and result.seed == seed and result.days.is_empty()
+  claim is_dawn(result) and result.garden.tally == Tally {}
+
   var garden = Garden()
   for _ in 0..plant.founders {
     if not plant.bring_aphid(edit garden, seed) { panic("a plant has room for its founders") }
@@ -77,6 +103,18 @@ pub fn Season.is_over(self) -> Bool { @days.size == @plant.day_count() }
 // to milk.
 pub fn Season.milk(edit self) -> Int? {
   claim @garden.scene.herd() == old @garden.scene.herd()
+  claim @garden.scene == (old @garden.scene).milked()
+  claim if old @garden.scene.within_reach() is some(index) {
+    drops = (old @garden.scene).aphids[index].drops()
+    lap = Lap { ..old @lap, stops: @lap.stops }
+    result == drops
+      and @garden.tally == (old @garden.tally).plus(Tally { collected: drops })
+      and @lap.stops == old @lap.stops + [@garden.scene.ant.place]
+      and @garden.known_round == old @garden.known_round
+      and identical(self, Season { ..old self, garden: @garden, lap })
+  } else {
+    result is none and identical(self, old self)
+  }
 
   if @garden.scene.within_reach() is none { return none }
   @lap.stops.push(@garden.scene.ant.place)
@@ -85,7 +123,43 @@ pub fn Season.milk(edit self) -> Int? {
 
 // Lets a beat pass, and returns the places of the aphids who spilled in it.
 pub fn Season.tick(edit self) -> List<Place> {
+  spec next = (old @garden.scene).ticked()
   claim @garden.scene.herd() == old @garden.scene.herd()
+  claim @garden.known_round == old @garden.known_round
+  claim result == (old @garden.scene.aphids).filter(aphid => aphid.is_full()).map(it => it.place)
+  claim @garden.tally.spilled == old @garden.tally.spilled + capacity * result.size
+  claim if old @is_evening { identical(self, old self) }
+  claim if not @is_evening {
+    @garden.scene == next
+      and @garden.tally.collected == old @garden.tally.collected
+      and @days == old @days
+  }
+
+  // The lap is recorded as it was walked, and ends at the nest.
+  claim if not old @is_evening {
+    walked = if next.is_at_nest() { @laps[@laps.size - 1] } else { @lap }
+    steps_in_honeydew = next.ant.place != old @garden.scene.ant.place and next.ant.is_wading
+    walked.stops == old @lap.stops
+      and walked.spills == old @lap.spills + result
+      and walked.wades == old @lap.wades + (if steps_in_honeydew { 1 } else { 0 })
+      and if next.is_at_nest() {
+        @laps == old @laps + [walked] and @lap == Lap {}
+      } else {
+        @laps == old @laps
+      }
+  }
+
+  // The day ends just when a lap completes a round that's kept, and that round is the day's.
+  claim if not old @is_evening {
+    if next.is_at_nest() and best_draft(@laps, next) is some(draft) and draft.laps_to_go == 0 {
+      @is_evening
+        and @days.size == old @days.size + 1
+        and @days[@days.size - 1].round == draft.round
+        and @garden.tally.collected == old @garden.tally.collected + next.drops_held()
+    } else {
+      not @is_evening
+    }
+  }
 
   if @is_evening { return [] }
   spills: List<Place> = @garden.scene.aphids.filter(aphid => aphid.is_full()).map(it => it.place)
@@ -98,6 +172,8 @@ pub fn Season.tick(edit self) -> List<Place> {
 }
 
 fn Season.finish_lap(edit self) {
+  require not @is_evening
+
   if @lap.stops != @garden.known_round.stops(@laps.size) { @is_guided = false }
   @laps.push(replace(edit @lap, Lap {}))
   @draft = best_draft(@laps, @garden.scene)
@@ -105,15 +181,28 @@ fn Season.finish_lap(edit self) {
 }
 
 fn Season.finish_day(edit self, take round: Round) {
+  require not @is_evening
+
   spilled = @garden.tally.spilled - @days.sum(day => day.spilled)
   @days.push(Day { round, spilled, was_shown: @was_shown })
   @garden.gather()
   @is_evening = true
 }
 
+// It's dawn on the same day, and what the herd held has been spilled.
+pub spec fn is_restart(before: Season, now: Season) -> Bool {
+  is_dawn(now)
+    and now.days == before.days
+    and now.garden.scene.herd() == before.garden.scene.herd()
+    and now.garden.known_round == before.garden.known_round
+    and now.garden.tally.collected == before.garden.tally.collected
+    and now.garden.tally.spilled == before.garden.tally.spilled + before.garden.scene.drops_held()
+}
+
 // Starts the day over.
 pub fn Season.rain(edit self) {
-  claim @garden.scene.herd() == old @garden.scene.herd()
+  claim if old @is_evening { identical(self, old self) } else { is_restart(old self, self) }
+  claim @was_shown == old @was_shown and (@is_evening or not @is_guided)
 
   if @is_evening { return }
   @garden.rain()
@@ -122,7 +211,11 @@ pub fn Season.rain(edit self) {
 
 // Starts the day over, with the round that was verified for this herd as a guide.
 pub fn Season.show_round(edit self) {
-  claim @garden.scene.herd() == old @garden.scene.herd()
+  claim if old @is_evening {
+    identical(self, old self)
+  } else {
+    is_restart(old self, self) and @is_guided and @was_shown
+  }
 
   if @is_evening { return }
   @rain()
@@ -134,11 +227,20 @@ pub fn Season.show_round(edit self) {
 pub fn Season.start_next_day(edit self) {
   // Those who were here keep their places and their filling times.
   claim @garden.scene.herd().starts_with(old @garden.scene.herd())
+  claim @days == old @days and @garden.tally == old @garden.tally
+  claim if old @is_evening and not old @is_over() {
+    is_dawn(self)
+      and @garden.scene.aphids.size == old @garden.scene.aphids.size + 1
+      and not @is_guided
+      and not @was_shown
+  } else {
+    identical(self, old self)
+  }
 
   if not @is_evening or @is_over() { return }
   if not @plant.bring_aphid(edit @garden, @seed) { panic("a plant has room for all of its herd") }
-  @forget_laps()
   @is_evening = false
+  @forget_laps()
   @was_shown = false
 }
 
