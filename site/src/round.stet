@@ -64,7 +64,7 @@ pub fn Rehearsal.next(self, round: Round) -> Rehearsal {
 }
 
 // Where a rehearsal stands after any number of beats.
-spec fn after(start: Rehearsal, round: Round, beats: Int) -> Rehearsal {
+pub spec fn after(start: Rehearsal, round: Round, beats: Int) -> Rehearsal {
   if beats <= 0 { start } else { after(start, round, beats - 1).next(round) }
 }
 

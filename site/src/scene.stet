@@ -161,3 +161,8 @@ fn Scene.move_ant(edit self) {
 
 // Whether the ant has just come to her nest, where one lap ends and the next begins.
 pub fn Scene.is_at_nest(self) -> Bool { @ant.place == 0 }
+
+// No place is sticky, and nor are the ant's feet.
+pub spec fn Scene.is_clean(self) -> Bool {
+  not @ant.is_wading and every place in 0..place_count { @stickiness[place] == 0 }
+}

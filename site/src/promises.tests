@@ -1,0 +1,18 @@
+import ./helpers { played }
+
+// A claim says nothing about a call that never returns, so each of these games is played once.
+
+test "following the last day's round from dawn ends the season" {
+  var dawn = played(:thistle, 3)
+  dawn.start_next_day()
+  expect not follow_known_round(dawn, 127).is_evening
+  expect follow_known_round(dawn, 128).is_over()
+}
+
+test "a lap with a press on every beat stops once at each aphid" {
+  expect time_a_lap(played(:bean, 0), [true; 36]) == (14, Lap { stops: [2, 4] })
+}
+
+test "a round of two laps and three stops takes 27 beats" {
+  expect time_a_round([Aphid(2, 14), Aphid(11, 27)], Round { laps: [[2, 11], [2]] }) == 27
+}
