@@ -23,6 +23,19 @@ fn saved_herd(season: Season) -> List<SavedAphid> {
   })
 }
 
+pub spec fn is_saved_as(season: Season, saved: SavedSeason) -> Bool {
+  aphids = season.garden.scene.aphids
+  season.plant == saved.plant
+    and season.seed == saved.seed
+    and season.days == saved.days
+    and season.is_evening == not saved.days.is_empty()
+    and (saved.days.is_empty() or season.garden.tally.collected == saved.collected)
+    and (saved.herd.is_empty()
+      or (saved.herd.size == aphids.size and every i, aphid in aphids {
+        aphid.place == saved.herd[i].place and aphid.filling_time == saved.herd[i].filling_time
+      }))
+}
+
 pub data Progress { plant: Plant = :bean, seasons: List<SavedSeason> = [] }
 
 pub Progress is Json
@@ -33,6 +46,8 @@ pub fn Progress.saved(self, plant: Plant) -> SavedSeason? {
 
 // The plant's season, unless there's none or it doesn't make sense.
 pub fn Progress.season(self, plant: Plant) -> Season? {
+  claim if result is some(resumed) { @saved(plant) is some(saved) and is_saved_as(resumed, saved) }
+
   saved = try @saved(plant)
   resumed = try season.resume(plant, saved.seed, saved.days, saved.collected)
   if saved.herd.is_empty() or saved.herd == saved_herd(resumed) { resumed } else { none }
@@ -41,6 +56,18 @@ pub fn Progress.season(self, plant: Plant) -> Season? {
 // Records a season that's on its first day, or has just reached an evening.
 pub fn Progress.record(edit self, latest: Season) {
   require latest.is_evening or latest.days.is_empty()
+  claim every plant: Plant { plant == latest.plant or @saved(plant) == old @saved(plant) }
+  claim @saved(latest.plant) is some(saved)
+    and if saved.days.size > latest.days.size {
+      saved.seed == latest.seed and identical(self, old self)
+    } else {
+      is_saved_as(latest, saved) and not saved.herd.is_empty()
+    }
+
+  // A day that was saved for this herd is never lost.
+  claim if old @season(latest.plant) is some(other) and other.seed == latest.seed {
+    @saved(latest.plant) is some(saved) and saved.days.size >= other.days.size
+  }
 
   // Another tab may have gone further with the same herd.
   if @season(latest.plant) is some(other) {

@@ -2,6 +2,7 @@
 // runs in the page. Each function plays a game, and its claims say how that game has to go.
 import ./aphid { Aphid, Place }
 import ./diary { Lap }
+import ./progress { Progress }
 import ./round { Rehearsal, Round, after, lists_real_stops, never_spills }
 import ./scene { Ant, Scene }
 import ./season { Season, is_dawn }
@@ -56,6 +57,21 @@ pub fn time_a_lap(take season: Season, presses: [Bool; 36]) -> (Int, Lap)? {
 spec fn beats_into_lap(season: Season) -> Int {
   ant = season.garden.scene.ant
   ant.place + season.lap.stops.size + season.lap.wades - (ant.stay() - 1 - ant.beats_here)
+}
+
+// An evening that's saved comes back with the same aphids, counts and cloths, if it comes back.
+pub fn save_and_reload(evening: Season) -> Season? {
+  require evening.is_evening
+  claim if result is some(back) {
+    back.is_evening
+      and back.garden.scene == evening.garden.scene
+      and back.garden.tally == evening.garden.tally
+      and back.days == evening.days
+  }
+
+  var progress = Progress {}
+  progress.record(evening)
+  progress.season(evening.plant)
 }
 
 // The length that the evening gives for a round is the time that an ant takes to walk it once.

@@ -16,3 +16,5 @@ test "a lap with a press on every beat stops once at each aphid" {
 test "a round of two laps and three stops takes 27 beats" {
   expect time_a_round([Aphid(2, 14), Aphid(11, 27)], Round { laps: [[2, 11], [2]] }) == 27
 }
+
+test "an evening that's saved comes back" { expect save_and_reload(played(:bean, 3)) is not none }

@@ -4,7 +4,7 @@ import ./aphid { Aphid, Place, capacity }
 import ./diary { Draft, Lap, best_draft, most_laps }
 import ./garden { Garden }
 import ./plant { Plant }
-import ./round { Round, can_keep }
+import ./round { Round, can_keep, lists_real_stops, never_spills }
 import ./scene { Scene }
 import ./tally { Tally }
 
@@ -34,6 +34,8 @@ pub type Season {
   claim if @is_evening {
     not @days.is_empty() and @garden.scene == Scene(@garden.scene.herd())
   }
+  // Every spill is put down to some day, so the days are enough to restore the count.
+  claim if @is_evening { @garden.tally.spilled == @days.sum(day => day.spilled) }
   // No method changes an aphid's filling time or her place, or a day that's finished.
   claim every method {
     @plant == old @plant
@@ -64,24 +66,50 @@ pub fn Season.new(plant: Plant, seed: Int) -> Season {
 
 // The season on the evening of the last of these days. It's none if a day's round wouldn't hold.
 pub fn resume(plant: Plant, seed: Int, days: [Day], collected: Size) -> Season? {
+  claim if result is some(season) {
+    season.plant == plant
+      and season.seed == seed
+      and season.days == days
+      and if days.is_empty() {
+        is_dawn(season) and season.garden.tally == Tally {}
+      } else {
+        season.is_evening and season.garden.tally.collected == collected
+      }
+  }
+
+  // Every cloth shows a round that holds for the herd of its day.
+  claim if result is some(season) { every_round_holds(season) }
+
   if days.size > plant.day_count() { return none }
   var season = Season(plant, seed)
-  for day in days {
+  for done, day in days {
+    invariant season.plant == plant and season.seed == seed and season.days == days[..done]
+    invariant season.is_evening == (done > 0) and if done == 0 { is_dawn(season) }
+    invariant season.garden.tally.collected == 0
+    invariant every_round_holds(season)
+
     season.start_next_day()
     if day.round.laps.size > most_laps or not can_keep(season.garden.scene, day.round) {
       return none
     }
 
+    season.garden.carry_over(0, day.spilled)
     season.days.push(day)
     season.is_evening = true
   }
 
   // Before the first evening there's nothing to keep, though the first version could save a count.
   if days.is_empty() { return season }
-  spilled = days.sum(day => day.spilled)
-  if collected + spilled > most_saved_drops { return none }
-  season.garden.carry_over(collected, spilled)
+  season.garden.carry_over(collected, 0)
+  if season.garden.tally.made > most_saved_drops { return none }
   season
+}
+
+pub spec fn every_round_holds(season: Season) -> Bool {
+  every number, day in season.days {
+    herd = season.garden.scene.herd()[..season.plant.founders + number]
+    never_spills(Scene(herd), day.round) and lists_real_stops(day.round, herd)
+  }
 }
 
 // Whether the ant has left her nest since dawn or the last rain.
