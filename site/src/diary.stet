@@ -11,7 +11,11 @@ pub data Lap { stops: List<Place> = [], spills: List<Place> = [], wades: Int = 0
 
 pub fn Lap.beats(self) -> Int { place_count + @stops.size + @wades }
 
-pub fn Lap.is_clean(self) -> Bool { @spills.is_empty() and @wades == 0 }
+pub fn Lap.is_clean(self) -> Bool {
+  claim result == (@spills.size == 0 and @wades == 0)
+
+  @spills.is_empty() and @wades == 0
+}
 
 // A round that would hold, starting with the next lap. It's kept once `laps_to_go` more laps have
 // followed it, because the player has then walked it twice running.
@@ -36,6 +40,8 @@ pub fn best_draft(laps: [Lap], scene: Scene) -> Draft? {
 spec fn is_sound(draft: Draft, laps: [Lap], scene: Scene) -> Bool {
   length = draft.round.laps.size
   never_spills(scene, draft.round)
+    and 1 <= length <= laps.size
+    and laps[laps.size - 1].is_clean()
     and (draft.laps_to_go != 0
       or (laps.size >= 2 * length and every i in 0..length {
         first = laps[laps.size - 2 * length + i]

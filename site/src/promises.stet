@@ -3,7 +3,7 @@
 import ./aphid { Aphid, Place }
 import ./diary { Lap }
 import ./progress { Progress }
-import ./round { Rehearsal, Round, after, lists_real_stops, never_spills }
+import ./round { Rehearsal, Round, after, is_dry_after, lists_real_stops, never_spills }
 import ./scene { Ant, Scene }
 import ./season { Season, is_dawn }
 
@@ -24,7 +24,7 @@ pub fn follow_known_round(dawn: Season, beats: Size) -> Season {
       or (season.garden.scene == after(start, round, beat).scene
         and season.laps.size % round.laps.size == after(start, round, beat).lap)
 
-    prove not after(start, round, beat + 1).has_spilled
+    proof is_dry_after(start, round, beat + 1)
     if round.stops(season.laps.size).has(season.garden.scene.ant.place) { _ = season.milk() }
     _ = season.tick()
   }
@@ -88,6 +88,7 @@ pub fn time_a_round(herd: [Aphid], round: Round) -> Int {
     next = rehearsal.next(round)
     beats += 1
     prove next == after(start, round, beats)
+    proof is_dry_after(start, round, beats)
     proof a_beat_is_one_further(rehearsal, next, round)
     rehearsal = next
     if rehearsal.lap == 0 and rehearsal.scene.is_at_nest() { return beats }

@@ -70,8 +70,16 @@ pub spec fn after(start: Rehearsal, round: Round, beats: Int) -> Rehearsal {
 
 // An ant who follows the round from this scene never sees a spill, however long she walks.
 pub spec fn never_spills(scene: Scene, round: Round) -> Bool {
-  every beats: Int { not after(Rehearsal { scene }, round, beats).has_spilled }
+  stays_dry(Rehearsal { scene }, round)
 }
+
+// The same, from partway through the round.
+pub spec fn stays_dry(start: Rehearsal, round: Round) -> Bool {
+  every walk: Walk { not after(start, round, walk.beats).has_spilled }
+}
+
+// An `every` over a plain Int would stop at 64 bits, and this one has no limit.
+pub spec data Walk { beats: Int }
 
 pub fn Rehearsal.later(self, round: Round, beats: Int) -> Rehearsal {
   claim result == after(self, round, beats)
@@ -101,8 +109,8 @@ pub fn can_keep(scene: Scene, round: Round) -> Bool {
   if once.has_spilled or twice != once { return false }
 
   proof beats_add_up(start, round, round.beats(), round.beats())
-  prove every beats: Int { not after(start, round, beats).has_spilled } by {
-    a_cycle_never_spills(start, round, round.beats(), beats)
+  prove every walk: Walk { not after(start, round, walk.beats).has_spilled } by {
+    a_cycle_never_spills(start, round, round.beats(), walk.beats)
   }
 
   true
@@ -135,5 +143,33 @@ proof fn a_cycle_never_spills(start: Rehearsal, round: Round, period: Int, beats
     a_cycle_never_spills(start, round, period, beats - period)
   } else if after(start, round, beats).has_spilled {
     a_spill_is_remembered(start, round, beats, 2 * period)
+  }
+}
+
+pub proof fn is_dry_after(start: Rehearsal, round: Round, beats: Int) {
+  require stays_dry(start, round)
+  claim not after(start, round, beats).has_spilled
+
+  prove not after(start, round, Walk { beats }.beats).has_spilled
+}
+
+pub proof fn stays_dry_a_beat_later(start: Rehearsal, next: Rehearsal, round: Round) {
+  require next == start.next(round) and not start.has_spilled
+  claim stays_dry(start, round) == stays_dry(next, round)
+
+  prove next == after(start, round, 1)
+
+  if stays_dry(start, round) {
+    prove every walk: Walk { not after(next, round, walk.beats).has_spilled } by {
+      if walk.beats > 0 { beats_add_up(start, round, 1, walk.beats) }
+      is_dry_after(start, round, max(walk.beats, 0) + 1)
+    }
+  }
+
+  if stays_dry(next, round) {
+    prove every walk: Walk { not after(start, round, walk.beats).has_spilled } by {
+      if walk.beats > 0 { beats_add_up(start, round, 1, walk.beats - 1) }
+      is_dry_after(next, round, walk.beats - 1)
+    }
   }
 }

@@ -1,6 +1,9 @@
 // A season on one plant. Each day ends when the player keeps a round, and the next brings a
 // newcomer.
 import ./aphid { Aphid, Place, capacity }
+import ./course {
+  a_beat_keeps_course, has_kept_to, is_on_course, is_record_of, milking_keeps_course,
+}
 import ./diary { Draft, Lap, best_draft, most_laps }
 import ./garden { Garden }
 import ./plant { Plant }
@@ -36,6 +39,14 @@ pub type Season {
   }
   // Every spill is put down to some day, so the days are enough to restore the count.
   claim if @is_evening { @garden.tally.spilled == @days.sum(day => day.spilled) }
+  // A round that the player is following holds from where the ant is now.
+  claim is_record_of(@lap, @garden.scene)
+  claim if @is_evening { @lap == Lap {} and @draft is none and not @is_guided }
+  claim if @is_guided {
+    known = @garden.known_round
+    is_on_course(@garden.scene, @lap.stops, known, @laps.size % known.laps.size)
+  }
+  claim if @draft is some(draft) { is_on_course(@garden.scene, @lap.stops, draft.round, 0) }
   // No method changes an aphid's filling time or her place, or a day that's finished.
   claim every method {
     @plant == old @plant
@@ -50,11 +61,12 @@ pub spec fn is_dawn(season: Season) -> Bool {
     and season.garden.scene == Scene(season.garden.scene.herd())
     and season.laps.is_empty()
     and season.lap == Lap {}
+    and season.draft is none
 }
 
 pub fn Season.new(plant: Plant, seed: Int) -> Season {
   claim result.plant == plant and result.seed == seed and result.days.is_empty()
-  claim is_dawn(result) and result.garden.tally == Tally {}
+  claim is_dawn(result) and result.garden.tally == Tally {} and not result.is_guided
 
   var garden = Garden()
   for _ in 0..plant.founders {
@@ -85,7 +97,8 @@ pub fn resume(plant: Plant, seed: Int, days: [Day], collected: Size) -> Season? 
   for done, day in days {
     invariant season.plant == plant and season.seed == seed and season.days == days[..done]
     invariant season.is_evening == (done > 0) and if done == 0 { is_dawn(season) }
-    invariant season.garden.tally.collected == 0
+    invariant season.garden.tally.collected == 0 and season.draft is none and not season.is_guided
+    invariant season.garden.tally.spilled == season.days.sum(saved => saved.spilled)
     invariant every_round_holds(season)
 
     season.start_next_day()
@@ -100,7 +113,9 @@ pub fn resume(plant: Plant, seed: Int, days: [Day], collected: Size) -> Season? 
 
   // Before the first evening there's nothing to keep, though the first version could save a count.
   if days.is_empty() { return season }
+  spec before = season
   season.garden.carry_over(collected, 0)
+  prove season.garden.scene == before.garden.scene and season.days == before.days
   if season.garden.tally.made > most_saved_drops { return none }
   season
 }
@@ -145,6 +160,15 @@ pub fn Season.milk(edit self) -> Int? {
   }
 
   if @garden.scene.within_reach() is none { return none }
+  spec known = @garden.known_round
+  proof if @is_guided {
+    milking_keeps_course(@garden.scene, @lap.stops, known, @laps.size % known.laps.size)
+  }
+
+  proof if @draft is some(draft) {
+    milking_keeps_course(@garden.scene, @lap.stops, draft.round, 0)
+  }
+
   @lap.stops.push(@garden.scene.ant.place)
   @garden.milk()
 }
@@ -189,31 +213,44 @@ pub fn Season.tick(edit self) -> List<Place> {
     }
   }
 
+  // While the knots are shown, nothing spills unless the ant is at one and hasn't milked.
+  claim if old @guide() is some(guide) {
+    ant = old @garden.scene.ant
+    result.is_empty() or (guide.stops.has(ant.place) and not ant.has_milked)
+  }
+
   if @is_evening { return [] }
+  spec known = @garden.known_round
+  proof if @is_guided {
+    a_beat_keeps_course(@garden.scene, @lap.stops, known, @laps.size % known.laps.size)
+  }
+
+  proof if @draft is some(draft) {
+    a_beat_keeps_course(@garden.scene, @lap.stops, draft.round, 0)
+  }
+
   spills: List<Place> = @garden.scene.aphids.filter(aphid => aphid.is_full()).map(it => it.place)
   @lap.spills.extend(spills)
   _ = @garden.tick()
   ant = @garden.scene.ant
   if ant.is_wading and ant.beats_here == 0 { @lap.wades += 1 }
-  if @garden.scene.is_at_nest() { @finish_lap() }
-  spills
-}
-
-fn Season.finish_lap(edit self) {
-  require not @is_evening
+  if not @garden.scene.is_at_nest() { return spills }
 
   if @lap.stops != @garden.known_round.stops(@laps.size) { @is_guided = false }
   @laps.push(replace(edit @lap, Lap {}))
   @draft = best_draft(@laps, @garden.scene)
   if @draft is some(draft) and draft.laps_to_go == 0 { @finish_day(draft.round) }
+  spills
 }
 
 fn Season.finish_day(edit self, take round: Round) {
-  require not @is_evening
+  require not @is_evening and @lap == Lap {}
 
   spilled = @garden.tally.spilled - @days.sum(day => day.spilled)
   @days.push(Day { round, spilled, was_shown: @was_shown })
   @garden.gather()
+  @draft = none
+  @is_guided = false
   @is_evening = true
 }
 
@@ -230,11 +267,14 @@ pub spec fn is_restart(before: Season, now: Season) -> Bool {
 // Starts the day over.
 pub fn Season.rain(edit self) {
   claim if old @is_evening { identical(self, old self) } else { is_restart(old self, self) }
-  claim @was_shown == old @was_shown and (@is_evening or not @is_guided)
+  claim @was_shown == old @was_shown and not @is_guided
 
   if @is_evening { return }
   @garden.rain()
-  @forget_laps()
+  @laps = []
+  @lap = Lap {}
+  @draft = none
+  @is_guided = false
 }
 
 // Starts the day over, with the round that was verified for this herd as a guide.
@@ -267,16 +307,9 @@ pub fn Season.start_next_day(edit self) {
 
   if not @is_evening or @is_over() { return }
   if not @plant.bring_aphid(edit @garden, @seed) { panic("a plant has room for all of its herd") }
-  @is_evening = false
-  @forget_laps()
-  @was_shown = false
-}
-
-fn Season.forget_laps(edit self) {
   @laps = []
-  @lap = Lap {}
-  @draft = none
-  @is_guided = false
+  @is_evening = false
+  @was_shown = false
 }
 
 // The stops that a round asks for on this lap, and how many laps are left until it's kept.
@@ -284,6 +317,15 @@ pub data Guide { stops: List<Place>, laps_to_go: Int }
 
 // The round that the player is following, for as long as this lap has kept to it.
 pub fn Season.guide(self) -> Guide? {
+  claim if result is some(guide) {
+    has_kept_to(guide.stops, @lap.stops, @garden.scene.ant)
+      and if @is_guided {
+        guide.stops == @garden.known_round.laps[@laps.size % @garden.known_round.laps.size]
+      } else {
+        @draft is some(draft) and guide.stops == draft.round.laps[0]
+      }
+  }
+
   known = @garden.known_round
   guide = if @is_guided {
     Guide { stops: known.stops(@laps.size), laps_to_go: 2 * known.laps.size - @laps.size }
