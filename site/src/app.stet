@@ -11,6 +11,9 @@ import ./plant_tabs { PlantTabs }
 import ./play
 import ./settings
 
+// No handler swaps a herd for a new one unless the player has agreed.
+claim before play.start_new_herd() { dialog.confirm returned true }
+
 view Page() {
   var shows_help = false
 

@@ -23,10 +23,21 @@ pub data Draft { round: Round, laps_to_go: Int }
 
 // Of the rounds in the latest laps, the one that's nearest to being kept.
 pub fn best_draft(laps: [Lap], scene: Scene) -> Draft? {
-  claim if result is some(draft) { is_sound(draft, laps, scene) }
+  claim if result is some(draft) {
+    is_sound(draft, laps, scene) and 0 <= draft.laps_to_go and draft.round.laps.size <= 6
+  }
+
+  // No round of one to six laps is overlooked.
+  claim every length in 1..=6 {
+    if has_been_kept(laps, length, scene) { result is some(draft) and draft.laps_to_go == 0 }
+  }
 
   var best: Draft? = none
-  for length in 1..=min(most_laps, laps.size) {
+  for length in 1..min(most_laps, laps.size) + 1 {
+    invariant every shorter in 1..length {
+      if has_been_kept(laps, shorter, scene) { best is some(draft) and draft.laps_to_go == 0 }
+    }
+
     draft = draft_of_length(laps, length, scene) else continue
     if best is some(other) and other.laps_to_go <= draft.laps_to_go { continue }
     best = draft
@@ -50,9 +61,20 @@ spec fn is_sound(draft: Draft, laps: [Lap], scene: Scene) -> Bool {
       }))
 }
 
+// The latest laps are a clean round of this length twice over, and its rehearsal passes.
+spec fn has_been_kept(laps: [Lap], length: Int, scene: Scene) -> Bool {
+  1 <= length
+    and 2 * length <= laps.size
+    and (every i in laps.size - length..laps.size {
+      laps[i].is_clean() and laps[i] == laps[i - length]
+    })
+    and can_keep(scene, Round { laps: laps[laps.size - length..].map(lap => lap.stops) })
+}
+
 fn draft_of_length(laps: [Lap], length: Int, scene: Scene) -> Draft? {
   require 1 <= length <= laps.size
   claim if result is some(draft) { is_sound(draft, laps, scene) }
+  claim if has_been_kept(laps, length, scene) { result is some(draft) and draft.laps_to_go == 0 }
 
   latest = laps[laps.size - length..]
   round = Round { laps: latest.map(lap => lap.stops) }
@@ -65,6 +87,9 @@ fn repeats(laps: [Lap], length: Int) -> Int {
   require 1 <= length <= laps.size
   claim 0 <= result <= length and result + length <= laps.size
   claim every i in laps.size - result..laps.size { laps[i] == laps[i - length] }
+  claim result == length
+    or result + length == laps.size
+    or laps[laps.size - result - 1] != laps[laps.size - result - 1 - length]
 
   var count = 0
   for i in reverse max(length, laps.size - length)..laps.size {
