@@ -1,4 +1,4 @@
-import test_tabs { BrowserTab, css, wait }
+import test_tabs { BrowserTab, css, open_tab, wait }
 import ./helpers {
   drop_counts, first_version_save, open_first_visit, open_game, open_saved, open_saved_text, places,
   played, wait_beats, walk_lap, walk_to,
@@ -37,6 +37,29 @@ test "the page shows the first version's save with the filling times that were p
     == ["Pip", "Wren", "Plum", "Tansy", "Moss", "Briar", "Sloe", "Fern"]
   expect tab.texts(css(".band .filling-time")) == ["16", "40", "65", "71", "18", "74", "69", "35"]
   expect drop_counts(tab) == ["319", "0", "0", "319"]
+}
+
+test "two tabs that play at once keep each other's days" {
+  set_time_limit(120s)
+  first = open_game()
+  second = open_tab("/")
+  second.set_frame_rate(20)
+  second.click("Rose")
+  herd = second.texts(css(".thread-row"))
+
+  // This one is still on the bean's first morning when the first tab finishes that day.
+  behind = open_tab("/")
+  behind.click("Broad bean")
+  first.press("space")
+  for _ in 0..2 { walk_lap(first, [2, 4]) }
+  behind.click("Thistle")
+  behind.click("Broad bean")
+  expect behind.texts(css(".news h2")) == ["Day 1 of 4"]
+
+  behind.reload()
+  expect behind.screen() == first.screen() and behind.is_visible("A round you can keep")
+  behind.click("Rose")
+  expect behind.texts(css(".thread-row")) == herd
 }
 
 test "a save that can't be read gives a new game" {

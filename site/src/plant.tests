@@ -1,4 +1,5 @@
 import ./helpers { places_and_times }
+import ./round { can_keep }
 
 // The laps in each day's verified round, for as long as aphids keep coming.
 fn round_lengths(plant: Plant, seed: Int) -> List<Int> {
@@ -61,4 +62,29 @@ test "a seed gives the herd that it gave in the first version" (seed: Int) {
   for plant in Plant.all {
     expect places_and_times(whole_herd(plant, seed)) == first_version_herd(plant, seed)
   }
+}
+
+// Tries every order in which the rest of the herd could sit round the loop, and counts them. Where
+// they sit makes no other difference to a wait, and a slower aphid can only be easier to keep.
+fn orders_with_rounds(plant: Plant, herd: [Aphid]) -> Int {
+  (least, _) = filling_times(plant).get(herd.size) else {
+    round = find_round(herd) else return 0
+    return if can_keep(Scene(herd), round) { 1 } else { 0 }
+  }
+
+  var count = 0
+  for place in 3..filling_times(plant).size + 2 {
+    if herd.all(aphid => aphid.place != place) {
+      count += orders_with_rounds(plant, herd + [Aphid(place, least)])
+    }
+  }
+
+  count
+}
+
+test "each plant's quickest herd has a round, whatever order it sits in" {
+  set_time_limit(5m)
+  expect orders_with_rounds(:bean, [Aphid(2, 15)]) == 24
+  expect orders_with_rounds(:rose, [Aphid(2, 16)]) == 720
+  expect orders_with_rounds(:thistle, [Aphid(2, 16)]) == 5040
 }

@@ -1,3 +1,4 @@
+import ./aphid { Place }
 import ./helpers { first_version_save, places_and_times, played }
 import ./round { Round }
 
@@ -101,4 +102,66 @@ test "a game that the first version saved goes on with the same aphids" {
 
   bean = `{"plant":"bean","seasons":[{"plant":"bean","seed":482913507,"days":[],"collected":0}]}`
   expect whole_herd(bean) == [(2, 15), (8, 30), (5, 49), (10, 37), (11, 58)]
+}
+
+fn reloaded(season: Season) -> Season? {
+  var progress = Progress {}
+  progress.record(season)
+  json.decode<Progress>(json.encode(progress)).season(season.plant)
+}
+
+fn comes_back(season: Season) -> Bool {
+  back = reloaded(season) else return false
+  back.garden == season.garden and back.days == season.days
+}
+
+// A round is kept from wherever the player had got to, but a reload rehearses it from dawn.
+type Detour = List<[Bool; 12]> where it.size <= 4
+
+test "an evening comes back however the player came to it" (
+  plant: Plant,
+  seed: u32,
+  detours: [Detour; 4],
+  first_laps: [u8; 4],
+) {
+  set_time_limit(120s)
+  var season = Season(plant, seed)
+  for day, detour in detours {
+    season.start_next_day()
+    for presses in detour { walk_round(edit season, place => presses[place]) }
+    round = season.garden.known_round
+    for lap in 0..40 {
+      if lap == 20 { season.show_round() }
+      stops = season.guide()?.stops else round.stops(first_laps[day] + lap)
+      walk_round(edit season, place => stops.has(place))
+    }
+
+    expect season.is_evening and comes_back(season)
+  }
+}
+
+// Walks one lap, unless the day is over.
+fn walk_round(edit season: Season, is_stop: fn(Place) -> Bool) {
+  loop {
+    if is_stop(season.garden.scene.ant.place) { _ = season.milk() }
+    _ = season.tick()
+    if season.garden.scene.is_at_nest() { return }
+  }
+}
+
+test "the longest round that can be kept comes back, and a longer one is refused" {
+  laps: List<List<Place>> = [[2, 4], [2], [2, 4], [2, 4], [2], [2, 4]]
+  var progress = Progress {}
+  progress.record(played(:bean, 1))
+  progress.seasons[0].days[0].round.laps = laps
+  expect progress.season(:bean) is not none
+  progress.seasons[0].days[0].round.laps.push([2, 4])
+  expect progress.season(:bean) is none
+}
+
+test "each plant's season is kept beside the others" {
+  var progress = Progress {}
+  for days, plant in Plant.all { progress.record(played(plant, days + 1)) }
+  progress.record(played(:rose, 0, seed: 2))
+  expect Plant.all.map(plant => progress.season(plant)?.days.size else -1) == [1, 0, 3]
 }
