@@ -1,7 +1,7 @@
-import test_tabs { css, wait }
+import test_tabs { BrowserTab, css, wait }
 import ./helpers {
   advice_shown, ant_position, drop_counts, open_game, open_saved, played, position_of, wait_beats,
-  walk_to,
+  walk_lap, walk_to,
 }
 
 with test_tabs
@@ -67,6 +67,32 @@ test "the knots of a shown round go one by one as it's followed, and all at once
   expect tab.count(css(".knot")) == 1 and position_of(tab, ".knot") == 4.0
   walk_to(tab, 0)
   expect tab.count(css(".knot")) == 0 and advice_shown(tab).ends_with("time to milk everyone.")
+}
+
+fn knot_places(tab: BrowserTab) -> List<Int> {
+  List
+    .filled_by(12, place => Int(place))
+    .filter(place => tab.count(css(".knot[transform^='rotate({180 + 30 * place}.00)']")) == 1)
+}
+
+test "the knots mark the stops of the lap that the ant is on" {
+  tab = open_saved(played(:bean, 3))
+  tab.click("Morning: meet Tansy")
+  tab.click("Show me a round")
+  expect knot_places(tab) == [2, 4, 11]
+  tab.press("space")
+  walk_lap(tab, [2, 4, 11])
+  expect knot_places(tab) == [2, 6, 8] and advice_shown(tab).contains("for 3 more laps")
+}
+
+test "the ant waits for a browser that stalls, and doesn't skip an aphid" {
+  tab = open_game()
+  tab.set_frame_rate(1)
+  tab.press("space")
+  wait(10s)
+
+  // Each of about ten frames takes her on by 100 ms, and a beat is 560.
+  expect 1.4 < ant_position(tab) < 1.8
 }
 
 test "the loom shows each lap's stops, spills and length, and keeps to the latest eight" {

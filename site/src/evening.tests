@@ -1,5 +1,8 @@
 import test_tabs { BrowserTab, css, wait }
-import ./helpers { advice_shown, open_game, open_saved, places, played, wait_beats, walk_lap }
+import ./helpers {
+  advice_shown, first_version_save, open_game, open_saved, open_saved_text, places, played,
+  wait_beats, walk_lap,
+}
 
 with test_tabs
 
@@ -58,6 +61,13 @@ test "each day's cloth shows that day's herd and round" {
   tab.click("Day 1")
   expect tab.texts(css(".band .name")) == ["Pip", "Moss"]
   expect knot_beats(tab, 1) == [5, 19, 33, 47]
+}
+
+test "a round's length is the sum of its laps, when they differ" {
+  tab = open_saved_text(first_version_save)
+  tab.click("Day 1")
+  expect tab.texts(css(".laps small")) == ["16 beats", "15 beats"]
+  expect tab.texts(css(".summary > span"))[0].starts_with("It repeats after 2 laps and 31 beats.")
 }
 
 test "the shuttle crosses the cloth until it's stopped, or another day is shown" {
