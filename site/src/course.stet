@@ -43,13 +43,12 @@ pub proof fn milking_keeps_course(scene: Scene, made: [Place], round: Round, lap
   milked = scene.milked()
   if has_kept_to(round.laps[lap], made + [scene.ant.place], milked.ant) {
     prove round.laps[lap].has(scene.ant.place)
-    prove has_kept_to(round.laps[lap], made, scene.ant)
     before = Rehearsal { scene, lap }
-    now = Rehearsal { scene: milked, lap }
+
+    // The rehearsal would have milked here too, so a beat later the two are the same.
     prove milked.milked() == milked
-    prove now.next(round) == before.next(round)
     stays_dry_a_beat_later(before, before.next(round), round)
-    stays_dry_a_beat_later(now, before.next(round), round)
+    stays_dry_a_beat_later(Rehearsal { scene: milked, lap }, before.next(round), round)
   }
 }
 
@@ -76,13 +75,5 @@ pub proof fn a_beat_keeps_course(scene: Scene, made: [Place], round: Round, lap:
     now = before.next(round)
     stays_dry_a_beat_later(before, now, round)
     is_dry_after(now, round, 0)
-    prove now.scene == next
-    prove every aphid in scene.aphids { not aphid.is_full() }
-    prove next.is_clean()
-    prove now == Rehearsal { scene: next, lap: now.lap }
-  } else if next.is_at_nest() {
-    prove made != asked
-  } else {
-    prove not has_kept_to(asked, made, next.ant)
   }
 }

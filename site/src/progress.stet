@@ -23,6 +23,7 @@ fn saved_herd(season: Season) -> List<SavedAphid> {
   })
 }
 
+// The season and the save agree on all that a save holds.
 pub spec fn is_saved_as(season: Season, saved: SavedSeason) -> Bool {
   aphids = season.garden.scene.aphids
   season.plant == saved.plant

@@ -26,6 +26,9 @@ pub fn follow_known_round(dawn: Season, beats: Size) -> Season {
 
     proof is_dry_after(start, round, beat + 1)
     if round.stops(season.laps.size).has(season.garden.scene.ant.place) { _ = season.milk() }
+
+    // The rehearsal would have seen a spill if anyone were still full.
+    prove every aphid in season.garden.scene.aphids { not aphid.is_full() }
     _ = season.tick()
   }
 
@@ -88,7 +91,6 @@ pub fn time_a_round(herd: [Aphid], round: Round) -> Int {
     next = rehearsal.next(round)
     beats += 1
     prove next == after(start, round, beats)
-    proof is_dry_after(start, round, beats)
     proof a_beat_is_one_further(rehearsal, next, round)
     rehearsal = next
     if rehearsal.lap == 0 and rehearsal.scene.is_at_nest() { return beats }
@@ -105,6 +107,7 @@ spec fn is_in_step(rehearsal: Rehearsal, round: Round) -> Bool {
     and if ant.has_milked { round.laps[rehearsal.lap].has(ant.place) }
 }
 
+// Each place that's behind the ant has taken a beat, and so has each stop.
 spec fn beats_into_round(rehearsal: Rehearsal, round: Round) -> Int {
   ant = rehearsal.scene.ant
   round.laps[..rehearsal.lap].sum(stops => 12 + stops.size)

@@ -149,8 +149,6 @@ proof fn a_cycle_never_spills(start: Rehearsal, round: Round, period: Int, beats
 pub proof fn is_dry_after(start: Rehearsal, round: Round, beats: Int) {
   require stays_dry(start, round)
   claim not after(start, round, beats).has_spilled
-
-  prove not after(start, round, Walk { beats }.beats).has_spilled
 }
 
 pub proof fn stays_dry_a_beat_later(start: Rehearsal, next: Rehearsal, round: Round) {
@@ -162,14 +160,12 @@ pub proof fn stays_dry_a_beat_later(start: Rehearsal, next: Rehearsal, round: Ro
   if stays_dry(start, round) {
     prove every walk: Walk { not after(next, round, walk.beats).has_spilled } by {
       if walk.beats > 0 { beats_add_up(start, round, 1, walk.beats) }
-      is_dry_after(start, round, max(walk.beats, 0) + 1)
     }
   }
 
   if stays_dry(next, round) {
     prove every walk: Walk { not after(start, round, walk.beats).has_spilled } by {
       if walk.beats > 0 { beats_add_up(start, round, 1, walk.beats - 1) }
-      is_dry_after(next, round, walk.beats - 1)
     }
   }
 }

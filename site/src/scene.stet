@@ -42,7 +42,13 @@ pub fn Scene.new(herd: [Aphid]) -> Scene {
 }
 
 // Who lives here: each aphid's place and filling time, without her drops.
-pub fn Scene.herd(self) -> List<Aphid> { @aphids.map(aphid => aphid.emptied()) }
+pub fn Scene.herd(self) -> List<Aphid> {
+  claim result.size == @aphids.size and every i, aphid in @aphids {
+    result[i].place == aphid.place and result[i].filling_time == aphid.filling_time
+  }
+
+  @aphids.map(aphid => aphid.emptied())
+}
 
 pub fn Scene.drops_held(self) -> Int { @aphids.sum(aphid => aphid.drops()) }
 

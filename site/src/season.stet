@@ -97,7 +97,6 @@ pub fn resume(plant: Plant, seed: Int, days: [Day], collected: Size) -> Season? 
   for done, day in days {
     invariant season.plant == plant and season.seed == seed and season.days == days[..done]
     invariant season.is_evening == (done > 0) and if done == 0 { is_dawn(season) }
-    invariant season.garden.tally.collected == 0 and season.draft is none and not season.is_guided
     invariant season.garden.tally.spilled == season.days.sum(saved => saved.spilled)
     invariant every_round_holds(season)
 
@@ -113,13 +112,12 @@ pub fn resume(plant: Plant, seed: Int, days: [Day], collected: Size) -> Season? 
 
   // Before the first evening there's nothing to keep, though the first version could save a count.
   if days.is_empty() { return season }
-  spec before = season
   season.garden.carry_over(collected, 0)
-  prove season.garden.scene == before.garden.scene and season.days == before.days
   if season.garden.tally.made > most_saved_drops { return none }
   season
 }
 
+// Each day's round has real stops, and from dawn it never lets that day's herd spill.
 pub spec fn every_round_holds(season: Season) -> Bool {
   every number, day in season.days {
     herd = season.garden.scene.herd()[..season.plant.founders + number]
@@ -165,6 +163,7 @@ pub fn Season.milk(edit self) -> Int? {
     milking_keeps_course(@garden.scene, @lap.stops, known, @laps.size % known.laps.size)
   }
 
+  // A round that was read from the player's laps stays on course for the same reason.
   proof if @draft is some(draft) {
     milking_keeps_course(@garden.scene, @lap.stops, draft.round, 0)
   }
@@ -232,6 +231,10 @@ pub fn Season.tick(edit self) -> List<Place> {
   spills: List<Place> = @garden.scene.aphids.filter(aphid => aphid.is_full()).map(it => it.place)
   @lap.spills.extend(spills)
   _ = @garden.tick()
+
+  // The garden lost five drops for each aphid who's listed. Saying so makes the proof quicker.
+  prove @garden.tally.spilled == old @garden.tally.spilled + capacity * spills.size
+  prove @garden.tally.collected == old @garden.tally.collected
   ant = @garden.scene.ant
   if ant.is_wading and ant.beats_here == 0 { @lap.wades += 1 }
   if not @garden.scene.is_at_nest() { return spills }
