@@ -31,30 +31,76 @@ The brief leaves these open, so they're this page's choices:
 - A press away from an aphid does nothing, and nor does a second press on the same visit.
 - Finished days are saved in the browser. A reload goes back to the latest evening, or to the first
   morning, and forgets the unfinished day and its drops.
+- A saved herd is made again from its seed, so the way that a seed picks a herd must never change.
+  The save also lists the herd that was played. If the two ever differed, the plant would start
+  afresh, since an aphid mustn't come back with another filling time.
+- A plant also starts afresh if its save couldn't have come from play: a round that would spill or
+  has more than six laps, a stop that's repeated, out of order or at no aphid, a day too many, or
+  more than a million million drops.
+- Of two tabs with the same herd, the one with more days wins. With different herds on one plant,
+  the last to save wins.
 
 ## The rules that it keeps
 
-**Proved,** for any herd and any order of presses. The claims are in garden.stet, and in the files
-that it imports.
+### Proved
+
+These hold for any herd and any order of presses. They're about the game's moves in season.stet,
+and say nothing of a move that panics.
+
+The brief's three rules, in garden.stet:
 
 1. Every drop that was made has been collected or spilled, or is still on an aphid.
 2. No beat, milking, rain, dusk or newcomer changes an aphid's filling time or her place.
-3. A newcomer is admitted only to a free place, and with a round for the enlarged herd. An ant who
-   follows that round from the start of the day never sees a spill, however long she walks. The page
-   rehearses the round twice with the code that the game runs on, and the proof shows that twice is
-   enough.
+3. A newcomer is admitted only to a free place, and with a round for the enlarged herd. A player who
+   follows that round from dawn never spills a drop, however long the day lasts. The page rehearses
+   the round twice, and the proofs show that twice is enough, and that the game goes through the
+   same scenes as the rehearsal (promises.stet).
 
-It's also proved that a round that's read from the player's laps would never spill if she went on
-following it, and that it counts as kept only if the latest laps are that round twice over, all clean.
+How the game is played, in scene.stet, season.stet, diary.stet and promises.stet:
 
-**Only tested:**
+- The ant goes round twelve places in order. Each takes a beat, with one more for a stop and one
+  more if it's sticky. Whenever the player presses, she's back at her nest within 36 beats.
+- A milking collects all of that aphid's drops and restarts her filling. An aphid spills just when a
+  beat finds her full, and the place before hers is then sticky for two crossings.
+- Each lap is recorded as it was walked, and its recorded length is the beats that it took.
+- While a round's knots are on offer, nothing spills unless the player fails to milk at one. That
+  goes for a round that she was shown, and for one that was read from her own laps.
+- A day ends just when the latest laps are a round of one to six laps twice over, all clean, and
+  that round passes its rehearsal. Such a round would never spill if she went on following it.
+- Rain and "Show me a round" go back to dawn with the same herd. A morning adds just one aphid.
 
-- That a place and a round are always found for a newcomer, on generated seeds. If none were, the
-  page would report an error and place nobody.
-- That good rounds aren't refused. On small herds, the rehearsal is compared with a timetable that's
+Saving, in progress.stet, season.stet and promises.stet:
+
+- If a saved evening comes back, it has the same aphids, counts and rounds. A first day comes back
+  at dawn, with no drops counted. The first version's saves don't list their aphids, so for those
+  the aphids are only tested.
+- Each round in a save that's accepted keeps that day's herd from spilling, and lists only stops
+  that the ant would make. If an ant walks such a round once, it takes the beats that are counted
+  for it.
+- Saving one plant leaves the others' saves alone, and never shortens a good save of the same herd.
+
+One claim, in app.stet, covers every handler: "Raise a new herd" takes effect only after a yes. It
+relies on Stet's experimental model of a page.
+
+### Checked as it runs
+
+- Each newcomer's round is rehearsed before she's admitted. The search for it isn't proved. If it
+  found no place, the page would report an error and place nobody.
+- Each reload rehearses the saved rounds, and compares the seed's herd with the saved one.
+
+### Only tested
+
+- That a place and a round are always found. This is tried on generated seeds, and on each plant's
+  quickest herd in every order that it could sit in.
+- That a seed gives the herd that it gave in the first version. Generated seeds are compared with a
+  frozen copy of that version's choices, and three of its saves are loaded. Only this protects an
+  aphid who isn't listed in a save, such as the newcomer of an unfinished day.
+- That good rounds pass their rehearsal. On small herds, it's compared with a timetable that's
   worked out separately, and the search is compared with trying every round of one or two laps.
-- What stops and sticky places cost, and that each lap is recorded as it was walked.
-- That a reload brings back the same herd and counts.
+- That a save from real play is always accepted, and reads back from its JSON. This is tried on
+  generated seasons with mistakes in them. One test has several tabs open at once.
+- That knots are offered when they should be, and the count of laps to go.
+- That the clock, keys and buttons make the right moves, and that each evening is saved.
 - Everything that's drawn or said: the counts, the forecast, the knots, the loom and the cloth. Page
   tests read these back, and one plays a whole season.
 
@@ -68,6 +114,7 @@ It's all in site/src.
 |-|-|
 | The rules | aphid, tally, scene (one beat), round (verifying), garden (the three rules) |
 | The game | planner, plant, diary (noticing a round), season, progress |
+| Only for proofs | promises (whole games), course (why the knots hold) |
 | Worked out for the screen | forecast, advice, timetable, geometry, names |
 | State | play, settings, commands, sound, flashes |
 | Views | app, daytime, evening and the parts that they draw, most with a style sheet beside them |
