@@ -64,7 +64,8 @@ How the game is played, in scene.stet, season.stet, diary.stet and promises.stet
   beat finds her full, and the place before hers is then sticky for two crossings.
 - Each lap is recorded as it was walked, and its recorded length is the beats that it took.
 - While a round's knots are on offer, nothing spills unless the player fails to milk at one. That
-  goes for a round that she was shown, and for one that was read from her own laps.
+  goes for a round that she was shown, and for one that was read from her own laps. A stop anywhere
+  else takes the knots away.
 - A day ends just when the latest laps are a round of one to six laps twice over, all clean, and
   that round passes its rehearsal. Such a round would never spill if she went on following it.
 - Rain and "Show me a round" go back to dawn with the same herd. A morning adds just one aphid.
