@@ -62,6 +62,15 @@ test "Space milks wherever the focus is, but not again while it's held" {
   expect tab.count(css(".weft .stop")) == 1
 }
 
+test "while the ant stands still, Space presses the button that has the focus" {
+  tab = open_game()
+  tab.press("space")
+  wait_beats(5)
+  tab.press("p")
+  tab.press_in("Call the rain", "space")
+  expect ant_position(tab) == 0.0 and tab.is_visible("Walk")
+}
+
 test "P, the help and leaving the window all pause the game" {
   tab = open_game()
   tab.press("space")
