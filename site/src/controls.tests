@@ -1,5 +1,6 @@
-import test_tabs { css, open_blank_tab, role, wait }
+import test_tabs { BrowserTab, css, open_blank_tab, role, wait }
 import ./helpers { ant_position, open_game, wait_beats, walk_to }
+import ./plant { Plant }
 
 with test_tabs
 
@@ -69,6 +70,41 @@ test "while the ant stands still, Space presses the button that has the focus" {
   tab.press("p")
   tab.press_in("Call the rain", "space")
   expect ant_position(tab) == 0.0 and tab.is_visible("Walk")
+}
+
+// The screen after a key is pressed on one of the buttons of a paused game.
+fn screen_after(button: Str, key: Str) -> Text {
+  tab = open_game()
+  tab.press("space")
+  wait_beats(5)
+  tab.press("p")
+  tab.press_in(button, key)
+  screen = tab.screen()
+  tab.close()
+  screen
+}
+
+// The buttons are read from the page, so this covers any that's added later.
+test "Space does what Enter does on every button of a paused game" {
+  set_time_limit(120s)
+  tab = open_game()
+  buttons = button_labels(tab)
+  expect buttons.size == tab.count(css("button:not(:disabled):not([role=tab])"))
+  for button in buttons {
+    expect screen_after(button, "space") == screen_after(button, "enter")
+  }
+}
+
+// The screen writes each control as "[Label]" or "[Label, state]".
+fn button_labels(tab: BrowserTab) -> List<Text> {
+  var labels = List<Text>()
+  for piece in tab.screen().split('[').list()[1..] {
+    (label, state) = piece.cut(']').0.cut(',')
+    is_plant = Plant.all.any(plant => plant.title == label)
+    if state != " disabled" and not is_plant { labels.push(label) }
+  }
+
+  labels
 }
 
 test "P, the help and leaving the window all pause the game" {
