@@ -24,7 +24,7 @@ view Page() {
     <header>
       <h1>"The Aphid Round"</h1>
       <PlantTabs/>
-      <div class="tools" on.keydown.space={leave_space_to_buttons(event)}>
+      <div class="tools" on.keydown={leave_space_to_buttons(event)}>
         <SoundButton/>
         <button
           class="ghost icon"

@@ -51,7 +51,7 @@ pub view Options() {
     focus_main_button()
   }
 
-  <div class="options" on.keydown.space={leave_space_to_buttons(event)}>
+  <div class="options" on.keydown={leave_space_to_buttons(event)}>
     <div class="segmented" role="group" aria-label="Pace">
       for pace in Pace.all {
         <button
@@ -76,6 +76,7 @@ pub view Options() {
 }
 
 // While the ant walks, Space milks wherever the focus is. At other times it presses a button.
+// This has to be given every key, since `on.keydown.space` doesn't hear the buttons inside it.
 pub fn leave_space_to_buttons(event: KeyEvent) {
-  if not play.is_walking { event.stop_propagation() }
+  if event.key == " " and not play.is_walking { event.stop_propagation() }
 }
