@@ -53,7 +53,7 @@ pub fn open_saved_text(text: Str) -> BrowserTab {
 }
 
 pub fn open_saved(season: Season) -> BrowserTab {
-  var progress = Progress { plant: season.plant }
+  var progress = Progress(season.plant)
   progress.record(season)
   open_saved_text(json.encode(progress))
 }

@@ -11,7 +11,7 @@ import ./sound
 // The ant begins halfway through her first beat, which puts her in the middle of her nest.
 const halfway = 0.5
 
-live progress = storage.slot("progress", Progress {})
+live progress = storage.slot("progress", Progress())
 
 pub var season = open_season(@progress.value.plant)
 
@@ -59,7 +59,7 @@ pub fn choose(plant: Plant) {
   if plant == @season.plant { return }
   @set_aside[@season.plant] = @season
   @season = @set_aside.swap_remove(plant) else open_season(plant)
-  @progress.change(it => it.plant = plant)
+  @progress.change(it => it.visit(plant))
   stand_still()
 }
 

@@ -8,7 +8,7 @@ with test_tabs
 
 // Stores a season as another tab would. A tab that's frozen doesn't hear of it.
 fn save_elsewhere(tab: BrowserTab, latest: Season, is_heard: Bool) {
-  var saved = Progress { plant: latest.plant }
+  var saved = Progress(latest.plant)
   saved.record(latest)
   tab.store(:local, "progress", json.encode(saved), is_heard: is_heard)
 }

@@ -37,9 +37,25 @@ pub spec fn is_saved_as(season: Season, saved: SavedSeason) -> Bool {
       }))
 }
 
-pub data Progress { plant: Plant = :bean, seasons: List<SavedSeason> = [] }
+// Other files can't write the saves, so the methods here are the only way to change one.
+pub type Progress { pub readonly plant: Plant = :bean, seasons: List<SavedSeason> = [] }
+  // No method, even one that's added later, swaps a saved herd or loses or changes a finished day.
+  claim every method {
+    every plant: Plant {
+      if old @season(plant) is some(kept) {
+        @saved(plant) is some(saved)
+          and saved.seed == kept.seed
+          and saved.days.starts_with(kept.days)
+      }
+    }
+  }
+
+pub fn Progress.new(plant: Plant = :bean) -> Progress { Progress { plant } }
 
 pub Progress is Json
+
+// Notes which plant a reload should open.
+pub fn Progress.visit(edit self, plant: Plant) { @plant = plant }
 
 pub fn Progress.saved(self, plant: Plant) -> SavedSeason? {
   @seasons.first_where(saved => saved.plant == plant)

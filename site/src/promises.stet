@@ -72,7 +72,7 @@ pub fn save_and_reload(evening: Season) -> Season? {
       and back.days == evening.days
   }
 
-  var progress = Progress {}
+  var progress = Progress()
   progress.record(evening)
   progress.season(evening.plant)
 }
