@@ -2,6 +2,7 @@
 import icons { Icon }
 import widgets/dialog
 import widgets/tabs
+import widgets/toasts
 import ./commands
 import ./controls { focus_main_button, leave_space_to_buttons }
 import ./daytime { Daytime }
@@ -9,10 +10,12 @@ import ./evening { Evening }
 import ./help { Help }
 import ./plant_tabs { PlantTabs }
 import ./play
+import ./progress { Progress }
 import ./settings
 
-// No handler swaps a herd for a new one unless the player has agreed.
-claim before play.start_new_herd() { dialog.confirm returned true }
+// Only `forget` can drop a saved herd, and no handler calls it unless the player has agreed.
+claim before Progress.forget(_, _) { dialog.confirm returned true }
+claim before play.start_new_herd(_) { dialog.confirm returned true }
 
 view Page() {
   var shows_help = false
@@ -39,7 +42,11 @@ view Page() {
       </div>
     </header>
     <tabs.Panel id="plants">
-      if play.season.is_evening { <Evening key={play.season.plant}/> } else { <Daytime/> }
+      if play.season.is_evening {
+        <Evening key={(play.season.plant, play.season.seed, play.season.days.size)}/>
+      } else {
+        <Daytime/>
+      }
     </tabs.Panel>
     if @shows_help {
       <Help
@@ -50,6 +57,7 @@ view Page() {
       />
     }
     <dialog.ConfirmDialog/>
+    <toasts.ToastList on.keydown={leave_space_to_buttons(event)}/>
   </main>
 }
 

@@ -54,7 +54,7 @@ test "two tabs that play at once keep each other's days" {
   for _ in 0..2 { walk_lap(first, [2, 4]) }
   behind.click("Thistle")
   behind.click("Broad bean")
-  expect behind.texts(css(".news h2")) == ["Day 1 of 4"]
+  expect behind.is_visible("A round you can keep")
 
   behind.reload()
   expect behind.screen() == first.screen() and behind.is_visible("A round you can keep")

@@ -48,6 +48,7 @@ view SeasonsEnd() {
   action start_new_herd() {
     skip if running
 
+    finished = copy play.season
     detail = "This plant's cloths will be unpicked."
     if await dialog.confirm(
       "Raise a new herd?",
@@ -55,7 +56,7 @@ view SeasonsEnd() {
       accept: "Start over",
       is_destructive: true,
     ) {
-      play.start_new_herd()
+      play.start_new_herd(finished)
     }
   }
 

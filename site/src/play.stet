@@ -1,5 +1,6 @@
 // The game in progress, and the clock that drives it.
 import storage
+import widgets/toasts
 import ./flashes
 import ./geometry
 import ./plant { Plant }
@@ -11,7 +12,7 @@ import ./sound
 // The ant begins halfway through her first beat, which puts her in the middle of her nest.
 const halfway = 0.5
 
-live progress = storage.slot("progress", Progress())
+live progress = storage.slot("progress", Progress(), on.outside_change: catch_up())
 
 pub var season = open_season(@progress.value.plant)
 
@@ -44,6 +45,14 @@ fn new_season(plant: Plant) -> Season { Season(plant, Random.below(1_000_000_000
 fn save() {
   latest = @season
   @progress.change(it => it.record(latest))
+  catch_up()
+}
+
+// A season that another tab has overtaken could never be saved, so it gives way to the saved one.
+fn catch_up() {
+  @season = @progress.value.ahead_of(@season) else return
+  stand_still()
+  toasts.show("This plant was played in another tab, so the game goes on from there.")
 }
 
 // A herd is saved before it's played, so that a reload doesn't swap it for another.
@@ -61,10 +70,13 @@ pub fn choose(plant: Plant) {
   @season = @set_aside.swap_remove(plant) else open_season(plant)
   @progress.change(it => it.visit(plant))
   stand_still()
+  catch_up()
 }
 
-pub fn start_new_herd() {
-  @season = new_season(@season.plant)
+// Replaces the season that the player was asked about, unless another tab has done so already.
+pub fn start_new_herd(take finished: Season) {
+  @progress.change(it => it.forget(finished))
+  @season = new_season(finished.plant)
   stand_still()
 }
 

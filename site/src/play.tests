@@ -1,10 +1,12 @@
 // What one tab does to the games of another.
 import json
-import test_tabs { BrowserTab }
-import ./helpers { open_game, open_saved, played, walk_lap }
+import test_tabs { BrowserTab, css }
+import ./helpers { drop_counts, open_game, open_saved, played, wait_beats, walk_lap }
 import ./season { Day }
 
 with test_tabs
+
+const caught_up = "This plant was played in another tab, so the game goes on from there."
 
 // Stores a season as another tab would. A tab that's frozen doesn't hear of it.
 fn save_elsewhere(tab: BrowserTab, latest: Season, is_heard: Bool) {
@@ -20,12 +22,10 @@ fn stored_bean(tab: BrowserTab) -> (Int, List<Day>) {
   (saved.seed, saved.days)
 }
 
-test "looking at another plant in an old tab doesn't wipe the days of a newer herd" (
-  is_heard: Bool,
-) {
+test "looking at another plant in an old tab doesn't wipe the days of a newer herd" {
   tab = open_game()
   newer = played(:bean, 3, seed: 2)
-  save_elsewhere(tab, newer, is_heard)
+  save_elsewhere(tab, newer, each(true, false))
   tab.click("Rose")
   tab.click("Broad bean")
   expect stored_bean(tab) == (2, newer.days)
@@ -41,13 +41,41 @@ test "finishing a day in an old tab doesn't replace the cloth that's saved for i
   }
 
   expect tab.is_visible("A round you can keep") and stored_bean(tab) == (1, first.days)
+  expect tab.texts(css(".laps li")) == ["Lap 1 Pip, Moss 14 beats"] and tab.is_visible(caught_up)
 }
 
-test "a yes to unpicking one herd's cloths doesn't unpick those of a newer herd" (is_heard: Bool) {
+test "a yes to unpicking one herd's cloths doesn't unpick those of a newer herd" {
   tab = open_saved(played(:bean, 4))
   tab.click("Raise a new herd")
   newer = played(:bean, 2, seed: 2)
-  save_elsewhere(tab, newer, is_heard)
+  save_elsewhere(tab, newer, each(true, false))
   tab.click("Start over")
-  expect stored_bean(tab) == (2, newer.days)
+  expect stored_bean(tab) == (2, newer.days) and tab.is_visible("Morning: meet Plum")
+}
+
+test "a tab goes on from another's evening, even one with fewer days than it was showing" {
+  tab = open_saved(played(:bean, 4))
+  save_elsewhere(tab, played(:bean, 1, seed: 2), true)
+  expect tab.is_visible(caught_up) and tab.texts(css(".band .filling-time")) == ["15", "32"]
+}
+
+test "a plant that was set aside catches up when it's chosen again" {
+  tab = open_saved(played(:bean, 1))
+  tab.click("Morning: meet Fern")
+  tab.click("Rose")
+  save_elsewhere(tab, played(:bean, 3), each(true, false))
+  tab.click("Broad bean")
+  expect tab.is_visible(caught_up) and tab.is_visible("Morning: meet Tansy")
+}
+
+test "an unfinished day is left alone by a save that isn't ahead of it" {
+  tab = open_saved(played(:bean, 1))
+  tab.click("Morning: meet Fern")
+  tab.press("space")
+  wait_beats(7)
+  counts = drop_counts(tab)
+  for other in [played(:rose, 2), played(:bean, 0), played(:bean, 1)] {
+    save_elsewhere(tab, other, true)
+    expect drop_counts(tab) == counts and tab.is_visible("Milk") and not tab.is_visible(caught_up)
+  }
 }

@@ -39,8 +39,8 @@ pub spec fn is_saved_as(season: Season, saved: SavedSeason) -> Bool {
 
 // Other files can't write the saves, so the methods here are the only way to change one.
 pub type Progress { pub readonly plant: Plant = :bean, seasons: List<SavedSeason> = [] }
-  // No method, even one that's added later, swaps a saved herd or loses or changes a finished day.
-  claim every method {
+  // No other method, even one that's added later, swaps a herd or loses or changes a finished day.
+  claim every method except [forget] {
     every plant: Plant {
       if old @season(plant) is some(kept) {
         @saved(plant) is some(saved)
@@ -70,27 +70,43 @@ pub fn Progress.season(self, plant: Plant) -> Season? {
   if saved.herd.is_empty() or saved.herd == saved_herd(resumed) { resumed } else { none }
 }
 
-// Records a season that's on its first day, or has just reached an evening.
+// The plant's saved season, if another tab has given it a herd or a day that `played` doesn't have.
+pub fn Progress.ahead_of(self, played: Season) -> Season? {
+  claim result == if is_behind(played, self) { @season(played.plant) } else { none }
+
+  saved = try @season(played.plant)
+  if saved.seed == played.seed and played.days.starts_with(saved.days) { none } else { saved }
+}
+
+spec fn is_behind(played: Season, progress: Progress) -> Bool {
+  progress.season(played.plant) is some(kept)
+    and (kept.seed != played.seed or not played.days.starts_with(kept.days))
+}
+
+// Drops a season's save, to make room for a new herd. A save that's ahead of it stays.
+pub fn Progress.forget(edit self, played: Season) {
+  claim every plant: Plant { plant == played.plant or @saved(plant) == old @saved(plant) }
+  claim if is_behind(played, old self) {
+    identical(self, old self)
+  } else {
+    @saved(played.plant) is none
+  }
+
+  if @ahead_of(played) is none { @seasons.retain(saved => saved.plant != played.plant) }
+}
+
+// Records a season that's on its first day, or has just reached an evening. A save that's ahead of
+// it stays.
 pub fn Progress.record(edit self, latest: Season) {
   require latest.is_evening or latest.days.is_empty()
   claim every plant: Plant { plant == latest.plant or @saved(plant) == old @saved(plant) }
-  claim @saved(latest.plant) is some(saved)
-    and if saved.days.size > latest.days.size {
-      saved.seed == latest.seed and identical(self, old self)
-    } else {
-      is_saved_as(latest, saved) and not saved.herd.is_empty()
-    }
-
-  // A day that was saved for this herd is never lost.
-  claim if old @season(latest.plant) is some(other) and other.seed == latest.seed {
-    @saved(latest.plant) is some(saved) and saved.days.size >= other.days.size
+  claim if is_behind(latest, old self) {
+    identical(self, old self)
+  } else {
+    @saved(latest.plant) is some(saved) and is_saved_as(latest, saved) and not saved.herd.is_empty()
   }
 
-  // Another tab may have gone further with the same herd.
-  if @season(latest.plant) is some(other) {
-    if other.seed == latest.seed and other.days.size > latest.days.size { return }
-  }
-
+  if @ahead_of(latest) is not none { return }
   @seasons.retain(saved => saved.plant != latest.plant)
   @seasons.push(SavedSeason {
     plant: latest.plant,

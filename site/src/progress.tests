@@ -68,10 +68,13 @@ test "a first version's save gains its herd on the next evening" {
   expect progress == saved_after(2)
 }
 
-test "a tab that's behind doesn't undo another's days, but a new herd replaces them" {
+test "a tab that's behind doesn't undo another's days, and a new herd waits until they're forgotten" {
   var progress = saved_after(3)
   progress.record(played(:rose, 1))
+  progress.record(played(:rose, 0, seed: 2))
+  progress.forget(played(:rose, 2))
   expect progress == saved_after(3)
+  progress.forget(played(:rose, 3))
   progress.record(played(:rose, 0, seed: 2))
   expect progress.seasons.map(saved => (saved.seed, saved.days.size)) == [(2, 0)]
 }
@@ -162,6 +165,7 @@ test "the longest round that can be kept comes back, and a longer one is refused
 test "each plant's season is kept beside the others" {
   var progress = Progress {}
   for days, plant in Plant.all { progress.record(played(plant, days + 1)) }
+  progress.forget(played(:rose, 2))
   progress.record(played(:rose, 0, seed: 2))
   expect Plant.all.map(plant => progress.season(plant)?.days.size else -1) == [1, 0, 3]
 }
