@@ -79,3 +79,16 @@ test "an unfinished day is left alone by a save that isn't ahead of it" {
     expect drop_counts(tab) == counts and tab.is_visible("Milk") and not tab.is_visible(caught_up)
   }
 }
+
+test "a new herd that can't be saved yet isn't swapped back for the old one" {
+  tab = open_saved(played(:bean, 4))
+  tab.set_storage_full(true)
+  tab.click("Raise a new herd")
+  tab.click("Start over")
+  herd = tab.texts(css(".thread-row"))
+  tab.click("Rose")
+  tab.set_storage_full(false)
+  tab.click("Broad bean")
+  tab.reload()
+  expect herd.size == 2 and tab.texts(css(".thread-row")) == herd
+}
