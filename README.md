@@ -12,10 +12,23 @@ been tried only in Chromium.
     stet prove          # proves the claims
     stet release        # writes the site to site/dist
 
+## Questions for the owner
+
+1. **Should a refused save be kept?** It's replaced at once by a new herd, with no notice and no
+   copy. If any part of the save can't be read at all, all three plants start afresh, and the old
+   text is only left in the browser's "progress.unread". Play isn't known to cause either, but a
+   hand edit does, and so could a later version. The page could keep such a save, and say so.
+2. **Should the colors of the counts be exact?** They ignore stops and sticky places on the way. A
+   red aphid is sure to spill, but a gold one may be too, and a plain one who's passed can spill
+   though no lap is overlong. Red could count the sticky places, and gold could come a little sooner.
+3. **Should help outlast a reload?** A reload forgets "Show me a round" with the rest of the
+   unfinished day, so the evening can then say "You found it yourself".
+
 ## How to play
 
 - **Tap the garden or press Space** to set the ant walking, and again beside an aphid to milk her.
   P pauses. At the pace "Wait for me" timing doesn't matter: the ant waits at each aphid, and N passes.
+  While she stands still, Space presses any other button that has the focus.
 - A lap takes 12 beats, and each stop adds one. An aphid's count is the beats that she can still wait.
 - An overfull aphid flicks her five drops onto the place before her own, which costs the ant a beat
   on each of her next two crossings.
@@ -37,8 +50,8 @@ The brief leaves these open, so they're this page's choices:
 - A plant also starts afresh if its save couldn't have come from play: a round that would spill or
   has more than six laps, a stop that's repeated, out of order or at no aphid, a day too many, or
   more than a million million drops.
-- Of two tabs with the same herd, the one with more days wins. With different herds on one plant,
-  the last to save wins.
+- With several tabs open, what's saved first stays. Once one tab finishes a day or raises a new herd,
+  the others drop their own day on that plant, go on from the save, and say so.
 
 ## The rules that it keeps
 
@@ -78,10 +91,12 @@ Saving, in progress.stet, season.stet and promises.stet:
 - Each round in a save that's accepted keeps that day's herd from spilling, and lists only stops
   that the ant would make. If an ant walks such a round once, it takes the beats that are counted
   for it.
-- Saving one plant leaves the others' saves alone, and never shortens a good save of the same herd.
+- Saving one plant leaves the others' saves alone. It never swaps the herd of a good save, or loses
+  or changes one of its days. An evening that only adds to the save is always recorded.
+- Forgetting a season, to raise a new herd, drops no herd or day that the season doesn't have.
 
-One claim, in app.stet, covers every handler: "Raise a new herd" takes effect only after a yes. It
-relies on Stet's experimental model of a page.
+The claims in app.stet cover every handler: a season is forgotten, and a new herd raised, only after
+a yes. They rely on Stet's experimental model of a page.
 
 ### Checked as it runs
 
@@ -102,6 +117,8 @@ relies on Stet's experimental model of a page.
   generated seasons with mistakes in them. One test has several tabs open at once.
 - That knots are offered when they should be, and the count of laps to go.
 - That the clock, keys and buttons make the right moves, and that each evening is saved.
+- That a tab catches up with the others, and that the page only ever adds to the save or forgets a
+  season. No claim would stop a handler from replacing the whole save.
 - Everything that's drawn or said: the counts, the forecast, the knots, the loom and the cloth. Page
   tests read these back, and one plays a whole season.
 
@@ -120,6 +137,5 @@ It's all in site/src.
 | State | play, settings, commands, sound, flashes |
 | Views | app, daytime, evening and the parts that they draw, most with a style sheet beside them |
 
-The page uses Stet's look, icons, tabs, dialogs and shortcuts. It leaves out extra/data_table, since
-the loom and the cloth are drawings with nothing to sort or filter, and toasts, which would cover the
-game while the ant walks on.
+The page uses Stet's look, icons, tabs, dialogs, toasts and shortcuts. It leaves out extra/data_table,
+since the loom and the cloth are drawings with nothing to sort or filter.

@@ -13,7 +13,7 @@ import ./play
 import ./progress { Progress }
 import ./settings
 
-// Only `forget` can drop a saved herd, and no handler calls it unless the player has agreed.
+// No handler forgets a saved herd, or raises a new one, unless the player has agreed.
 claim before Progress.forget(_, _) { dialog.confirm returned true }
 claim before play.start_new_herd(_) { dialog.confirm returned true }
 
