@@ -12,18 +12,6 @@ been tried only in Chromium.
     stet prove          # proves the claims
     stet release        # writes the site to site/dist
 
-## Questions for the owner
-
-1. **Should a refused save be kept?** It's replaced at once by a new herd, with no notice and no
-   copy. If any part of the save can't be read at all, all three plants start afresh, and the old
-   text is only left in the browser's "progress.unread". Play isn't known to cause either, but a
-   hand edit does, and so could a later version. The page could keep such a save, and say so.
-2. **Should the colors of the counts be exact?** They ignore stops and sticky places on the way. A
-   red aphid is sure to spill, but a gold one may be too, and a plain one who's passed can spill
-   though no lap is overlong. Red could count the sticky places, and gold could come a little sooner.
-3. **Should help outlast a reload?** A reload forgets "Show me a round" with the rest of the
-   unfinished day, so the evening can then say "You found it yourself".
-
 ## How to play
 
 - **Tap the garden or press Space** to set the ant walking, and again beside an aphid to milk her.
@@ -43,7 +31,7 @@ The brief leaves these open, so they're this page's choices:
   does the same, and then marks the verified round for as long as you follow it.
 - A press away from an aphid does nothing, and nor does a second press on the same visit.
 - Finished days are saved in the browser. A reload goes back to the latest evening, or to the first
-  morning, and forgets the unfinished day and its drops.
+  morning, and forgets the unfinished day and its drops, but not its plan.
 - A saved herd is made again from its seed, so the way that a seed picks a herd must never change.
   The save also lists the herd that was played. If the two ever differed, the plant would start
   afresh, since an aphid mustn't come back with another filling time.
@@ -52,6 +40,33 @@ The brief leaves these open, so they're this page's choices:
   more than a million million drops.
 - With several tabs open, what's saved first stays. Once one tab finishes a day or raises a new herd,
   the others drop their own day on that plant, go on from the save, and say so.
+
+## Planning a round
+
+- **"Plan a round"** pauses the ant, and nothing sets her walking until the plan is closed. It has a
+  row for each aphid and a column for each of one to six laps, and a knot at a crossing is a stop.
+  Tab or the arrows go to a crossing, and Space or Enter ties or unties it.
+- A first day's plan starts as one empty lap, and a later day's as yesterday's kept round.
+- It shows each lap's beats and each aphid's longest wait on clean stems. It says that it holds, or
+  else who would spill first and on which lap. A spill on the step home counts to the lap that ends.
+- **"Walk this plan"** is for a plan that holds. It starts the day over as the rain does, and gold
+  knots mark the stops for as long as you follow them. Later edits don't move them. The rain takes
+  them away, and a plan and a shown round replace each other. A plan isn't help.
+- The laps to go count to the day's true end, which comes early if a shorter round is inside the plan.
+- Only edits change a plan, and each is saved at once. It belongs to one day of one herd. Tabs on
+  that day share it, and the latest edit wins. A tab that's behind catches up, and its edit is dropped.
+- A saved plan that's damaged or doesn't fit is dropped, and costs no finished day or other plan.
+
+## Limits
+
+- **A refused save isn't kept.** It's replaced at once by a new herd, with no notice and no copy. If
+  any part of the saved days can't be read at all, all three plants start afresh, and the old text
+  is only left in the browser's "progress.unread". Play isn't known to cause either.
+- **The colors of the counts are rough.** They ignore stops and sticky places on the way. A red aphid
+  is sure to spill, but a gold one may be too, and a plain one who's passed can spill though no lap
+  is overlong.
+- **Help doesn't outlast a reload.** A reload forgets "Show me a round" with the rest of the
+  unfinished day, so the evening can then say "You found it yourself".
 
 ## The rules that it keeps
 
