@@ -25,7 +25,7 @@ pub spec fn lists_real_stops(round: Round, herd: [Aphid]) -> Bool {
   }
 }
 
-fn are_real_stops(stops: [Place], herd: [Aphid]) -> Bool {
+pub fn are_real_stops(stops: [Place], herd: [Aphid]) -> Bool {
   for i, stop in stops {
     if i > 0 and stop <= stops[i - 1] { return false }
     if not herd.any(aphid => aphid.place == stop) { return false }
