@@ -1,7 +1,9 @@
 // A round that the player is working out for a herd. Unlike a kept one, it needn't hold.
 import ./aphid { Aphid, Place }
 import ./diary { most_laps }
-import ./round { Round, are_real_stops, lists_real_stops }
+import ./planner
+import ./round { Rehearsal, Round, after, are_real_stops, can_keep, lists_real_stops, never_spills }
+import ./scene { Scene }
 
 pub type Plan { pub readonly herd: List<Aphid>, pub readonly round: Round }
   claim 1 <= @round.laps.size <= 6 and lists_real_stops(@round, @herd)
@@ -50,4 +52,55 @@ pub fn Plan.remove_lap(edit self) {
   claim @round.laps == (old @round.laps)[..max(1, old @round.laps.size - 1)]
 
   if @can_remove_lap() { _ = @round.laps.pop() }
+}
+
+// The most beats from one of an aphid's milkings to her next. It's none if she's never milked.
+pub fn Plan.longest_wait(self, index: Size) -> Int? {
+  claim (result is none) == every stops in @round.laps { not stops.has(@herd[index].place) }
+
+  place = @herd[index].place
+  if not @round.laps.any(stops => stops.has(place)) { return none }
+  planner.longest_wait(@round, place)
+}
+
+// A spill comes after `beats` dry ones. Its lap counts from 1, and on past the plan's end.
+pub data Spill { beats: Int, lap: Int, places: List<Place> }
+
+// What would spill first, if the ant followed the plan from dawn and the day never ended.
+pub fn Plan.first_spill(self) -> Spill? {
+  spec start = Rehearsal { scene: Scene(@herd) }
+  claim (result is none) == never_spills(Scene(@herd), @round)
+  claim if result is some(spill) {
+    not after(start, @round, spill.beats).has_spilled
+      and after(start, @round, spill.beats + 1).has_spilled
+  }
+
+  if can_keep(Scene(@herd), @round) { return none }
+
+  // Every wait comes up within two rounds, unless it's that of an aphid who's never milked.
+  slowest = @herd.map(aphid => aphid.filling_time).max() else 0
+  var rehearsal = Rehearsal { scene: Scene(@herd) }, lap = 1
+  for beats in 0..2 * @round.beats() + slowest {
+    invariant rehearsal == after(start, @round, beats) and not rehearsal.has_spilled
+
+    next = rehearsal.next(@round)
+    if next.has_spilled {
+      // Someone else may be full too, and be milked just in time.
+      var scene = copy rehearsal.scene
+      if @round.stops(rehearsal.lap).has(scene.ant.place) { _ = scene.milk() }
+      places: List<Place> = scene.aphids.filter(aphid => aphid.is_full()).map(it => it.place)
+      return Spill { beats, lap, places: places.sorted() }
+    }
+
+    if next.scene.is_at_nest() { lap += 1 }
+    rehearsal = next
+  }
+
+  panic("a plan that fails its rehearsal lets someone spill")
+}
+
+pub fn Plan.holds(self) -> Bool {
+  claim result == never_spills(Scene(@herd), @round)
+
+  @first_spill() is none
 }

@@ -46,8 +46,8 @@ fn with_stops(take round: Round, place: Place, laps: [Int]) -> Round {
   round
 }
 
-// The most beats from one stop at a place to the next, as the round repeats.
-fn longest_wait(round: Round, place: Place) -> Int {
+// The most beats from one stop at a place to the next, as the round repeats. It has to stop there.
+pub fn longest_wait(round: Round, place: Place) -> Int {
   var times = List<Int>(), lap_start = 0
   for stops in round.laps {
     if stops.find(place) is some(earlier_stops) { times.push(lap_start + place + earlier_stops) }
