@@ -6,6 +6,7 @@ import ./course {
 }
 import ./diary { Draft, Lap, best_draft, most_laps }
 import ./garden { Garden }
+import ./plan { Plan }
 import ./plant { Plant }
 import ./round { Round, can_keep, lists_real_stops, never_spills }
 import ./scene { Scene }
@@ -17,6 +18,9 @@ const most_saved_drops = 1_000_000_000_000
 // A finished day: the round that was kept, the drops that were lost, and whether the page helped.
 pub data Day { round: Round, spilled: Size, was_shown: Bool }
 
+// A round that's marked out from dawn, and the laps that the day will take if it's followed.
+pub data Route { round: Round, lap_count: Int }
+
 pub type Season {
   pub readonly plant: Plant,
   pub readonly seed: Int,
@@ -27,9 +31,10 @@ pub type Season {
   pub readonly laps: List<Lap> = [],
   pub readonly lap: Lap = Lap {},
   draft: Draft? = none,
-  // Whether the player asked to see a round today, and whether it's still being followed.
+  // Whether the player asked to see a round today.
   was_shown: Bool = false,
-  pub readonly is_guided: Bool = false,
+  // The round that she was shown or the plan that she's walking, until a lap differs from it.
+  pub readonly route: Route? = none,
 }
   // Each morning after the first brings just one aphid.
   claim @garden.scene.aphids.size
@@ -41,10 +46,9 @@ pub type Season {
   claim if @is_evening { @garden.tally.spilled == @days.sum(day => day.spilled) }
   // A round that the player is following holds from where the ant is now.
   claim is_record_of(@lap, @garden.scene)
-  claim if @is_evening { @lap == Lap {} and @draft is none and not @is_guided }
-  claim if @is_guided {
-    known = @garden.known_round
-    is_on_course(@garden.scene, @lap.stops, known, @laps.size % known.laps.size)
+  claim if @is_evening { @lap == Lap {} and @draft is none and @route is none }
+  claim if @route is some(route) {
+    is_on_course(@garden.scene, @lap.stops, route.round, @laps.size % route.round.laps.size)
   }
   claim if @draft is some(draft) { is_on_course(@garden.scene, @lap.stops, draft.round, 0) }
   // No method changes an aphid's filling time or her place, or a day that's finished.
@@ -66,7 +70,7 @@ pub spec fn is_dawn(season: Season) -> Bool {
 
 pub fn Season.new(plant: Plant, seed: Int) -> Season {
   claim result.plant == plant and result.seed == seed and result.days.is_empty()
-  claim is_dawn(result) and result.garden.tally == Tally {} and not result.is_guided
+  claim is_dawn(result) and result.garden.tally == Tally {} and result.route is none
 
   var garden = Garden()
   for _ in 0..plant.founders {
@@ -158,9 +162,8 @@ pub fn Season.milk(edit self) -> Int? {
   }
 
   if @garden.scene.within_reach() is none { return none }
-  spec known = @garden.known_round
-  proof if @is_guided {
-    milking_keeps_course(@garden.scene, @lap.stops, known, @laps.size % known.laps.size)
+  proof if @route is some(route) {
+    milking_keeps_course(@garden.scene, @lap.stops, route.round, @laps.size % route.round.laps.size)
   }
 
   // A round that was read from the player's laps stays on course for the same reason.
@@ -219,9 +222,8 @@ pub fn Season.tick(edit self) -> List<Place> {
   }
 
   if @is_evening { return [] }
-  spec known = @garden.known_round
-  proof if @is_guided {
-    a_beat_keeps_course(@garden.scene, @lap.stops, known, @laps.size % known.laps.size)
+  proof if @route is some(route) {
+    a_beat_keeps_course(@garden.scene, @lap.stops, route.round, @laps.size % route.round.laps.size)
   }
 
   proof if @draft is some(draft) {
@@ -239,7 +241,7 @@ pub fn Season.tick(edit self) -> List<Place> {
   if ant.is_wading and ant.beats_here == 0 { @lap.wades += 1 }
   if not @garden.scene.is_at_nest() { return spills }
 
-  if @lap.stops != @garden.known_round.stops(@laps.size) { @is_guided = false }
+  if @route is some(route) and @lap.stops != route.round.stops(@laps.size) { @route = none }
   @laps.push(replace(edit @lap, Lap {}))
   @draft = best_draft(@laps, @garden.scene)
   if @draft is some(draft) and draft.laps_to_go == 0 { @finish_day(draft.round) }
@@ -253,7 +255,7 @@ fn Season.finish_day(edit self, take round: Round) {
   @days.push(Day { round, spilled, was_shown: @was_shown })
   @garden.gather()
   @draft = none
-  @is_guided = false
+  @route = none
   @is_evening = true
 }
 
@@ -270,14 +272,14 @@ pub spec fn is_restart(before: Season, now: Season) -> Bool {
 // Starts the day over.
 pub fn Season.rain(edit self) {
   claim if old @is_evening { identical(self, old self) } else { is_restart(old self, self) }
-  claim @was_shown == old @was_shown and not @is_guided
+  claim @was_shown == old @was_shown and @route is none
 
   if @is_evening { return }
   @garden.rain()
   @laps = []
   @lap = Lap {}
   @draft = none
-  @is_guided = false
+  @route = none
 }
 
 // Starts the day over, with the round that was verified for this herd as a guide.
@@ -285,13 +287,57 @@ pub fn Season.show_round(edit self) {
   claim if old @is_evening {
     identical(self, old self)
   } else {
-    is_restart(old self, self) and @is_guided and @was_shown
+    known = @garden.known_round
+    is_restart(old self, self)
+      and @route == Route { round: known, lap_count: 2 * known.laps.size }
+      and @was_shown
   }
 
   if @is_evening { return }
   @rain()
-  @is_guided = true
+
+  // The known round has the fewest laps that will do, so there's no shorter one inside it.
+  @route = Route { round: @garden.known_round, lap_count: 2 * @garden.known_round.laps.size }
   @was_shown = true
+}
+
+// Starts the day over with a plan as the guide, if it's for today's herd and it holds.
+pub fn Season.walk_plan(edit self, plan: Plan) -> Bool {
+  claim result
+    == (not old @is_evening
+      and plan.herd == old @garden.scene.herd()
+      and never_spills(Scene(plan.herd), plan.round))
+  claim if result {
+    is_restart(old self, self) and @route is some(route) and route.round == plan.round
+  } else {
+    identical(self, old self)
+  }
+
+  // A plan isn't help, and doesn't make up for any.
+  claim @was_shown == old @was_shown
+
+  if @is_evening or plan.herd != @garden.scene.herd() or not plan.holds() { return false }
+  @rain()
+
+  // A shorter round inside the plan can end the day early, so the day is played out to see.
+  trial = @following(plan.round, 2 * plan.round.beats())
+  if not trial.is_evening {
+    panic("a round that holds is kept by its second time through")
+  }
+
+  @route = Route { round: plan.round, lap_count: trial.laps.size }
+  true
+}
+
+// The season after the ant has followed a round for some beats, or until the evening.
+fn Season.following(self, round: Round, beats: Int) -> Season {
+  var season = copy self
+  for _ in 0..beats {
+    if round.stops(season.laps.size).has(season.garden.scene.ant.place) { _ = season.milk() }
+    _ = season.tick()
+  }
+
+  season
 }
 
 // Goes on from the evening to the next morning, which brings a newcomer.
@@ -302,7 +348,7 @@ pub fn Season.start_next_day(edit self) {
   claim if old @is_evening and not old @is_over() {
     is_dawn(self)
       and @garden.scene.aphids.size == old @garden.scene.aphids.size + 1
-      and not @is_guided
+      and @route is none
       and not @was_shown
   } else {
     identical(self, old self)
@@ -322,16 +368,15 @@ pub data Guide { stops: List<Place>, laps_to_go: Int }
 pub fn Season.guide(self) -> Guide? {
   claim if result is some(guide) {
     has_kept_to(guide.stops, @lap.stops, @garden.scene.ant)
-      and if @is_guided {
-        guide.stops == @garden.known_round.laps[@laps.size % @garden.known_round.laps.size]
+      and if @route is some(route) {
+        guide.stops == route.round.laps[@laps.size % route.round.laps.size]
       } else {
         @draft is some(draft) and guide.stops == draft.round.laps[0]
       }
   }
 
-  known = @garden.known_round
-  guide = if @is_guided {
-    Guide { stops: known.stops(@laps.size), laps_to_go: 2 * known.laps.size - @laps.size }
+  guide = if @route is some(route) {
+    Guide { stops: route.round.stops(@laps.size), laps_to_go: route.lap_count - @laps.size }
   } else {
     draft = try @draft
     Guide { stops: draft.round.stops(0), laps_to_go: draft.laps_to_go }

@@ -1,3 +1,5 @@
+import ./helpers { played }
+
 fn walk_lap(edit season: Season, stops: [Place]) {
   loop {
     if stops.has(season.garden.scene.ant.place) { _ = season.milk() }
@@ -42,7 +44,7 @@ test "the guide goes as soon as the ant strays from it" {
   _ = season.tick()
   expect season.guide() is none
   walk_lap(edit season, [])
-  expect not season.is_guided
+  expect season.route is none
 }
 
 test "following the guide keeps every day's round in time, with no spill" (
@@ -94,4 +96,101 @@ test "yesterday's spills and help aren't counted against today" {
   }
 
   expect season.days.map(day => (day.spilled, day.was_shown)) == [(5, true), (0, false)]
+}
+
+fn plan_of(season: Season, laps: List<List<Place>>) -> Plan {
+  Plan.of(season.garden.scene.herd(), Round { laps }) else panic("it doesn't fit")
+}
+
+test "a plan with a shorter round inside it counts its laps to the day's true end" {
+  var season = Season(:bean, 1)
+  expect season.walk_plan(plan_of(season, [[2], [2, 4], [2, 4]]))
+  expect season.guide() == Guide { stops: [2], laps_to_go: 3 }
+  for _ in 0..3 { walk_lap(edit season, season.guide()?.stops else []) }
+  expect season.days == [Day { round: Round { laps: [[2, 4]] }, spilled: 0, was_shown: false }]
+}
+
+test "a plan isn't walked if it would spill, or is another herd's, or the day is over" {
+  var season = Season(:bean, 1)
+  walk_lap(edit season, [])
+  before = copy season
+  expect not season.walk_plan(plan_of(season, [[2]]))
+  other = Plan.of([Aphid(2, 15)], Round { laps: [[2]] }) else panic("it doesn't fit")
+  expect other.holds() and not season.walk_plan(other) and season == before
+
+  var evening = played(:bean, 1)
+  expect not evening.walk_plan(plan_of(evening, [[2, 4]])) and evening == played(:bean, 1)
+}
+
+test "a plan and a shown round replace each other, and the help still counts" {
+  var season = Season(:bean, 1)
+  plan = plan_of(season, [[2], [2, 4]])
+  expect season.walk_plan(plan)
+  season.show_round()
+  expect season.guide() == Guide { stops: [2, 4], laps_to_go: 2 }
+  expect season.walk_plan(plan) and season.guide() == Guide { stops: [2], laps_to_go: 4 }
+  for _ in 0..4 { walk_lap(edit season, season.guide()?.stops else []) }
+  expect season.days == [Day { round: plan.round, spilled: 0, was_shown: true }]
+}
+
+// Follows just the knots, and says whether the day ended on time, with no more spills.
+fn ends_as_promised(take season: Season, plan: Plan) -> Bool {
+  if not season.walk_plan(plan) { return false }
+  spilled = season.garden.tally.spilled
+  promised = season.guide()?.laps_to_go else return false
+  for lap in 0..promised {
+    guide = season.guide() else return false
+    if guide != (Guide { stops: plan.round.stops(lap), laps_to_go: promised - lap }) {
+      return false
+    }
+
+    walk_lap(edit season, guide.stops)
+  }
+
+  season.is_evening and season.garden.tally.spilled == spilled
+}
+
+// Pip has to be milked on every lap, so the choices are of the laps for Moss.
+test "every plan that holds on the bean's first day ends it after just the laps that it promised" {
+  set_time_limit(120s)
+  var season = Season(:bean, 1), walked = 0
+  for _ in 0..3 { walk_lap(edit season, []) }
+  for lap_count in 1..=6 {
+    for choice in 0..1 << lap_count {
+      plan = plan_of(season, List.filled_by(lap_count, lap => if (choice >> lap) % 2 == 1 {
+        [2, 4]
+      } else {
+        [2]
+      }))
+
+      if not plan.holds() { continue }
+      expect ends_as_promised(season, plan)
+      walked += 1
+    }
+  }
+
+  // She can't be passed twice running.
+  expect walked == 1 + 3 + 4 + 7 + 11 + 18
+}
+
+type DaysDone = Int where 0 <= it < 4
+
+test "so does any plan that's reached from the known round by edits that keep it holding" (
+  plant: Plant,
+  seed: u32,
+  days: DaysDone,
+  edits: [(u8, u8); 12],
+) {
+  set_time_limit(120s)
+  var season = played(plant, days, seed: seed)
+  season.start_next_day()
+  known = season.garden.known_round
+  var plan = plan_of(season, List.filled_by(6 - 6 % known.laps.size, lap => known.stops(lap)))
+  for (lap, index) in edits {
+    var edited = copy plan
+    edited.toggle(Int(lap) % plan.round.laps.size, Int(index) % plan.herd.size)
+    if edited.holds() { plan = edited }
+  }
+
+  expect ends_as_promised(season, plan)
 }
