@@ -43,6 +43,12 @@ pub view MainButtons() {
   </div>
 }
 
+pub view PlanButton() {
+  <button on.keydown={leave_space_to_buttons(event)} on.click={play.open_plan()}>
+    <Icon name={icons.grid_3x3}/>"Plan a round"
+  </button>
+}
+
 pub view Options() {
   // A double click on the evening's button can land here, and mustn't count as asking for help.
   fn start_over(event: PointerEvent, with_guide: Bool) {

@@ -10,9 +10,10 @@
 .stage.walking { touch-action: none }
 .panel { display: grid; gap: 0.7rem }
 
-.news h2 { margin: 0 0 0.2rem; font: 700 1.6rem var(--font-heading) }
+.news { display: grid; grid-template-columns: 1fr auto; align-items: center; gap: 0.2rem }
+.news h2 { margin: 0; font: 700 1.6rem var(--font-heading) }
 .news small { font-size: 1rem; font-weight: 400 }
-.news p { margin: 0 }
+.news p { grid-column: span 2; margin: 0 }
 
 /* The advice has room for its longest sentence, so that the button never moves under a finger. */
 .advice {

@@ -1,11 +1,12 @@
 // The screen on which the game is played.
 import ./advice { advice, morning_news, question }
-import ./controls { MainButtons, Options }
+import ./controls { MainButtons, Options, PlanButton }
 import ./drop_counts { DropCounts }
 import ./flashes { Flashes }
 import ./hub { Invitation, LapMeter }
 import ./loom { Loom }
 import ./picture { Picture }
+import ./plan_sheet { PlanSheet }
 import ./play
 
 pub view Daytime() {
@@ -38,6 +39,7 @@ pub view Daytime() {
       <Options/>
     </div>
   </div>
+  if play.is_planning { <PlanSheet/> }
 }
 
 view News() {
@@ -45,6 +47,7 @@ view News() {
 
   <section class="news">
     <h2>"Day {play.season.day()} " <small>"of {play.season.plant.day_count()}"</small></h2>
+    <PlanButton/>
     <p>{morning_news(play.season)}</p>
   </section>
   <p class="advice tone-{@current.tone.name}" role="status">{@current.text}</p>

@@ -107,3 +107,42 @@ pub fn places(tab: BrowserTab) -> List<Int> {
     position_of(tab, ".aphid.dye-{index} > g:first-child").round().to_int_clamped(0, 11)
   })
 }
+
+// The plan of one of the bean's days. Its first two days were kept with one lap for everyone.
+pub fn open_plan(day: Int) -> BrowserTab {
+  tab = open_saved(played(:bean, day - 1))
+  if day > 1 { tab.click(css("footer .honey")) }
+  tab.click("Plan a round")
+  tab
+}
+
+fn planned_names(tab: BrowserTab) -> List<Text> {
+  tab.texts(css("tbody .who")).map(text => Text(text.cut(' ').0))
+}
+
+fn has_knot(tab: BrowserTab, name: Str, lap: Int) -> Bool {
+  tab.attribute("{name}, lap {lap + 1}", "aria-pressed") == "true"
+}
+
+// The open plan's knots, as in "Pip, Moss / Pip".
+pub fn plan_shown(tab: BrowserTab) -> Text {
+  names = planned_names(tab)
+  List
+    .filled_by(
+      tab.count(css("td.beats")),
+      lap => names.filter(name => has_knot(tab, name, lap)).join(", "),
+    )
+    .join(" / ")
+}
+
+// Presses whatever makes the open plan into one that's written in that way.
+pub fn make_plan(tab: BrowserTab, wanted: Str) {
+  laps = wanted.split('/').list()
+  while tab.count(css("td.beats")) < laps.size { tab.click("Add a lap") }
+  while tab.count(css("td.beats")) > laps.size { tab.click("Remove a lap") }
+  for name in planned_names(tab) {
+    for lap, stops in laps {
+      if has_knot(tab, name, lap) != stops.contains(name) { tab.click("{name}, lap {lap + 1}") }
+    }
+  }
+}

@@ -20,6 +20,9 @@ pub var season = open_season(@progress.value.plant)
 var set_aside = Map<Plant, Season>()
 
 pub var is_walking = false
+pub var is_planning = false
+
+tested claim not (@is_planning and @is_walking)
 
 // How much of the current beat has gone, from 0 to 1.
 pub var fraction = halfway
@@ -122,6 +125,7 @@ task pause_when_away {
 
 // The game's one button. It sets the ant walking, and after that it milks.
 pub fn press() {
+  if @is_planning { return }
   if @is_walking { milk() } else { @is_walking = true }
 }
 
@@ -139,6 +143,13 @@ pub fn pass() {
 
 pub fn pause() { @is_walking = false }
 
+pub fn open_plan() {
+  pause()
+  @is_planning = true
+}
+
+pub fn close_plan() { @is_planning = false }
+
 pub fn start_next_day() { @season.start_next_day() }
 
 pub fn rain() {
@@ -155,6 +166,7 @@ pub fn show_round() {
 
 fn stand_still() {
   @is_walking = false
+  @is_planning = false
   @fraction = halfway
   @pressed_at = 0.0
   @has_passed = false

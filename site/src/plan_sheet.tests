@@ -1,0 +1,97 @@
+import test_tabs { BrowserTab, css }
+import ./aphid { Aphid }
+import ./round { Round }
+import ./helpers { first_version_save, make_plan, open_plan, open_saved_text, plan_shown }
+
+with test_tabs
+
+fn beats(tab: BrowserTab) -> List<Text> { tab.texts(css("td.beats")) }
+
+fn waits(tab: BrowserTab) -> List<Text> { tab.texts(css("td.wait")) }
+
+fn marked(tab: BrowserTab) -> List<Text> { tab.texts(css(".marked .who")) }
+
+fn verdict_shown(tab: BrowserTab) -> Text { tab.texts(css(".verdict[role=status]")).join("") }
+
+// The thistle of seed 77, whose last day has eight aphids.
+fn open_largest_plan() -> BrowserTab {
+  (three_days, _) = first_version_save.cut_text(",\n\{\"round\":\{\"laps\":[[2,3,")
+  tab = open_saved_text(three_days + `],"collected":190}]}`)
+  tab.click("Morning: meet Wren")
+  tab.click("Plan a round")
+  tab
+}
+
+test "a first day's plan starts empty, says what each knot does, and grows to six laps" {
+  tab = open_plan(1)
+  expect beats(tab) == ["12"] and waits(tab) == ["never milked", "never milked"]
+  expect marked(tab) == ["Pip fills in 15", "Moss fills in 31"]
+  expect verdict_shown(tab) == "Pip would spill first, on lap 2."
+    and tab.is_disabled("Remove a lap")
+  tab.click("Pip, lap 1")
+  expect beats(tab) == ["13"] and waits(tab) == ["13", "never milked"]
+  expect verdict_shown(tab) == "Moss would spill first, on lap 3."
+  tab.click("Moss, lap 1")
+  expect beats(tab) == ["14"] and waits(tab) == ["14", "14"] and marked(tab).is_empty()
+  expect verdict_shown(tab) == "This plan holds."
+  for _ in 0..5 { tab.click("Add a lap") }
+  expect beats(tab) == ["14", "12", "12", "12", "12", "12"] and tab.is_disabled("Add a lap")
+  tab.click("Remove a lap")
+  expect tab.is_visible("5 laps") and tab.is_enabled("Add a lap")
+}
+
+test "a later day's plan starts as yesterday's round, and a wait is marked once it's a beat too long" {
+  tab = open_plan(3)
+  expect plan_shown(tab) == "Pip, Moss, Fern" and beats(tab) == ["15"]
+  expect waits(tab) == ["15", "15", "15", "never milked"] and marked(tab) == ["Plum fills in 36"]
+  expect verdict_shown(tab) == "Plum would spill first, on lap 3."
+  tab.click("Plum, lap 1")
+  expect waits(tab) == ["16 1 too long", "16", "16", "16"] and marked(tab) == ["Pip fills in 15"]
+  expect verdict_shown(tab) == "Pip would spill first, on lap 2."
+  make_plan(tab, "Pip, Moss, Fern / Pip, Plum")
+  expect beats(tab) == ["15", "14"] and waits(tab) == ["15", "29", "29", "29"]
+  expect verdict_shown(tab) == "This plan holds."
+}
+
+test "all who would spill on the same beat are named, in walking order" {
+  tab = open_plan(4)
+  make_plan(tab, "Pip, Fern / Pip, Fern, Tansy, Plum")
+  expect beats(tab) == ["14", "16"]
+  expect waits(tab) == ["16 1 too long", "never milked", "16", "30", "30"]
+  expect verdict_shown(tab) == "Pip and Moss would spill first, on lap 3."
+
+  // Tansy came after Plum and Sloe, but is met before them.
+  herd = [Aphid(2, 40), Aphid(3, 40), Aphid(4, 40), Aphid(9, 20), Aphid(5, 20), Aphid(7, 20)]
+  plan = Plan.of(herd, Round { laps: [[]] }) else panic("it doesn't fit")
+  expect verdict(plan) == "Tansy, Sloe and Plum would spill first, on lap 2."
+}
+
+test "the largest herd's rows are in walking order, and each has its own wait" {
+  tab = open_largest_plan()
+  expect tab.texts(css("tbody .who")).join(", ").replace(" fills in", "")
+    == "Pip 16, Wren 40, Plum 65, Tansy 71, Moss 18, Briar 74, Sloe 69, Fern 35"
+  expect plan_shown(tab)
+    == "Pip, Plum, Moss, Fern / Pip, Moss, Sloe, Fern / Pip, Tansy, Moss, Briar"
+  expect beats(tab) == ["16", "16", "16"]
+  expect waits(tab) == ["16", "never milked", "48", "48", "17", "48", "48", "32"]
+  expect verdict_shown(tab) == "Wren would spill first, on lap 3."
+  make_plan(
+    tab,
+    "Pip, Wren, Moss, Fern / Pip, Plum, Moss, Sloe / Pip, Wren, Moss, Fern / Pip, Tansy, Moss, Briar",
+  )
+  expect verdict_shown(tab) == "This plan holds."
+  tab.click("Fern, lap 3")
+  expect waits(tab)[7] == "63 28 too long"
+    and verdict_shown(tab) == "Fern would spill first, on lap 4."
+}
+
+test "eight aphids and six laps fit a phone, with room for a finger at each crossing" {
+  tab = open_largest_plan()
+  tab.resize(390, 844)
+  for _ in 0..3 { tab.click("Add a lap") }
+  for part in ["html", "dialog", "table"] { expect not tab.overflows_horizontally(css(part)) }
+  sheet = tab.bounding_box(css("dialog"))
+  expect sheet.x >= 0.0 and sheet.x + sheet.width <= 390.0
+  crossings = tab.bounding_boxes(css(".crossing"))
+  expect crossings.size == 48 and crossings.all(box => box.width >= 32.0 and box.height >= 32.0)
+}

@@ -1,0 +1,30 @@
+// Today's plan. Each plant's is saved under a key of its own, so that damage to it costs nothing
+// else.
+import storage
+import ./plan { Plan }
+import ./play
+import ./saved_plan { SavedPlan, todays_plan }
+
+live on_bean = storage.slot("plan/bean", SavedPlan {})
+live on_rose = storage.slot("plan/rose", SavedPlan {})
+live on_thistle = storage.slot("plan/thistle", SavedPlan {})
+
+live saved = match play.season.plant {
+  :bean => @on_bean.value
+  :rose => @on_rose.value
+  :thistle => @on_thistle.value
+}
+
+pub fn plan() -> Plan { todays_plan(play.season, @saved) }
+
+pub fn change(make_change: fn(edit Plan)) {
+  var edited = plan()
+  make_change(edit edited)
+  if edited == plan() { return }
+  latest = SavedPlan.of(play.season, edited)
+  match latest.plant {
+    :bean => @on_bean.set(latest)
+    :rose => @on_rose.set(latest)
+    :thistle => @on_thistle.set(latest)
+  }
+}
