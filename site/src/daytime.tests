@@ -1,7 +1,7 @@
-import test_tabs { BrowserTab, css, wait }
+import test_tabs { css, wait }
 import ./helpers {
-  advice_shown, ant_position, drop_counts, open_game, open_saved, played, position_of, wait_beats,
-  walk_lap, walk_to,
+  advice_shown, ant_position, drop_counts, knot_places, open_game, open_saved, played, position_of,
+  wait_beats, walk_lap, walk_to,
 }
 
 with test_tabs
@@ -67,12 +67,6 @@ test "the knots of a shown round go one by one as it's followed, and all at once
   expect tab.count(css(".knot")) == 1 and position_of(tab, ".knot") == 4.0
   walk_to(tab, 0)
   expect tab.count(css(".knot")) == 0 and advice_shown(tab).ends_with("time to milk everyone.")
-}
-
-fn knot_places(tab: BrowserTab) -> List<Int> {
-  List
-    .filled_by(12, place => Int(place))
-    .filter(place => tab.count(css(".knot[transform^='rotate({180 + 30 * place}.00)']")) == 1)
 }
 
 test "the knots mark the stops of the lap that the ant is on" {

@@ -85,6 +85,12 @@ pub fn walk_to(tab: BrowserTab, place: Int) {
   panic("the ant never came to place {place}")
 }
 
+pub fn knot_places(tab: BrowserTab) -> List<Int> {
+  List
+    .filled_by(12, place => Int(place))
+    .filter(place => tab.count(css(".knot[transform^='rotate({180 + 30 * place}.00)']")) == 1)
+}
+
 pub fn advice_shown(tab: BrowserTab) -> Text { tab.texts(css(".advice")).join("") }
 
 // Walks a lap from the nest to its last place, and presses Space at each of the stops.

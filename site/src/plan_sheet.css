@@ -36,7 +36,9 @@ tbody tr.marked { background: #f7d3c4 }
 .lap-buttons { display: grid; grid-template-columns: 1fr 3.5rem 1fr; align-items: center; text-align: center }
 .verdict { padding: 0.6rem 0.9rem; border-radius: 0.8rem; background: #f7d3c4 }
 .verdict.holds { background: #ffe39a }
-.plan > footer { margin: 0 }
+.plan > footer { display: flex; flex-wrap: nowrap; align-items: center; margin: 0 }
+footer small { flex: 1; white-space: normal }
+footer .honey { padding: 0 1rem }
 
 @media (max-width: 40rem) {
   .plan { padding-inline: 0.4rem }

@@ -40,7 +40,18 @@ pub view PlanSheet() {
     </div>
     <p class="verdict" class.holds={@plan.holds()} role="status">{verdict(@plan)}</p>
     <footer>
+      <small>"Walking it starts the day over, as the rain does."</small>
       <button on.click={close()}>"Close"</button>
+      <button
+        class="honey"
+        disabled={not @plan.holds()}
+        on.click={
+          play.walk_plan(@plan)
+          focus_main_button()
+        }
+      >
+        "Walk this plan"
+      </button>
     </footer>
   </dialog.Dialog>
 }

@@ -1,7 +1,9 @@
 import test_tabs { BrowserTab, css }
 import ./aphid { Aphid }
 import ./round { Round }
-import ./helpers { first_version_save, make_plan, open_plan, open_saved_text, plan_shown }
+import ./helpers {
+  advice_shown, first_version_save, make_plan, open_plan, open_saved_text, plan_shown,
+}
 
 with test_tabs
 
@@ -28,12 +30,13 @@ test "a first day's plan starts empty, says what each knot does, and grows to si
   expect marked(tab) == ["Pip fills in 15", "Moss fills in 31"]
   expect verdict_shown(tab) == "Pip would spill first, on lap 2."
     and tab.is_disabled("Remove a lap")
+  expect tab.is_disabled("Walk this plan")
   tab.click("Pip, lap 1")
   expect beats(tab) == ["13"] and waits(tab) == ["13", "never milked"]
   expect verdict_shown(tab) == "Moss would spill first, on lap 3."
   tab.click("Moss, lap 1")
   expect beats(tab) == ["14"] and waits(tab) == ["14", "14"] and marked(tab).is_empty()
-  expect verdict_shown(tab) == "This plan holds."
+  expect verdict_shown(tab) == "This plan holds." and tab.is_enabled("Walk this plan")
   for _ in 0..5 { tab.click("Add a lap") }
   expect beats(tab) == ["14", "12", "12", "12", "12", "12"] and tab.is_disabled("Add a lap")
   tab.click("Remove a lap")
@@ -80,6 +83,9 @@ test "the largest herd's rows are in walking order, and each has its own wait" {
     "Pip, Wren, Moss, Fern / Pip, Plum, Moss, Sloe / Pip, Wren, Moss, Fern / Pip, Tansy, Moss, Briar",
   )
   expect verdict_shown(tab) == "This plan holds."
+  tab.click("Walk this plan")
+  expect advice_shown(tab).contains("for 8 more laps")
+  tab.click("Plan a round")
   tab.click("Fern, lap 3")
   expect waits(tab)[7] == "63 28 too long"
     and verdict_shown(tab) == "Fern would spill first, on lap 4."

@@ -3,6 +3,7 @@ import storage
 import widgets/toasts
 import ./flashes
 import ./geometry
+import ./plan { Plan }
 import ./plant { Plant }
 import ./progress { Progress }
 import ./season { Season }
@@ -160,6 +161,12 @@ pub fn rain() {
 
 pub fn show_round() {
   @season.show_round()
+  flashes.show(:rain)
+  stand_still()
+}
+
+pub fn walk_plan(plan: Plan) {
+  if not @season.walk_plan(plan) { return }
   flashes.show(:rain)
   stand_still()
 }
