@@ -58,6 +58,13 @@ pub fn open_saved(season: Season) -> BrowserTab {
   open_saved_text(json.encode(progress))
 }
 
+// Stores a season as another tab would. A tab that's frozen doesn't hear of it.
+pub fn save_elsewhere(tab: BrowserTab, latest: Season, is_heard: Bool) {
+  var saved = Progress(latest.plant)
+  saved.record(latest)
+  tab.store(:local, "progress", json.encode(saved), is_heard: is_heard)
+}
+
 // The bean's first morning, with Pip at place 2 filling in 15, and Moss at place 4 filling in 31.
 pub fn open_game() -> BrowserTab { open_saved(played(:bean, 0)) }
 

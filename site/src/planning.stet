@@ -18,6 +18,10 @@ live saved = match play.season.plant {
 pub fn plan() -> Plan { todays_plan(play.season, @saved) }
 
 pub fn change(make_change: fn(edit Plan)) {
+  // A tab that's behind closes its plan as it catches up, and so can't wipe that of a newer day.
+  play.check_other_tabs()
+  if not play.is_planning { return }
+
   var edited = plan()
   make_change(edit edited)
   if edited == plan() { return }

@@ -59,6 +59,12 @@ fn catch_up() {
   toasts.show("This plant was played in another tab, so the game goes on from there.")
 }
 
+// A tab that was frozen may have missed another's save.
+pub fn check_other_tabs() {
+  @progress.read_again()
+  catch_up()
+}
+
 // A herd is saved before it's played, so that a reload doesn't swap it for another.
 task save_new_herd {
   restart on @season.plant, @season.seed

@@ -1,19 +1,14 @@
 // What one tab does to the games of another.
 import json
 import test_tabs { BrowserTab, css }
-import ./helpers { drop_counts, open_game, open_saved, played, wait_beats, walk_lap }
+import ./helpers {
+  drop_counts, open_game, open_saved, played, save_elsewhere, wait_beats, walk_lap,
+}
 import ./season { Day }
 
 with test_tabs
 
 const caught_up = "This plant was played in another tab, so the game goes on from there."
-
-// Stores a season as another tab would. A tab that's frozen doesn't hear of it.
-fn save_elsewhere(tab: BrowserTab, latest: Season, is_heard: Bool) {
-  var saved = Progress(latest.plant)
-  saved.record(latest)
-  tab.store(:local, "progress", json.encode(saved), is_heard: is_heard)
-}
 
 // The seed and the days of the bean's save.
 fn stored_bean(tab: BrowserTab) -> (Int, List<Day>) {
