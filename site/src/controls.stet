@@ -9,11 +9,16 @@ pub fn focus_main_button() { Window.focus("press") }
 pub view MainButtons() {
   <div class="buttons">
     // Timing matters, so this acts as it goes down. A click with no count comes from a keyboard.
+    // A double click that closes the plan can end here, and only `mousedown` can tell that it's
+    // one.
     <button
       id="press"
       class="honey"
       autofocus
-      on.pointerdown={if event.button == 0 { play.press() }}
+      on.pointerdown={if play.is_walking and event.button == 0 { play.press() }}
+      on.mousedown={
+        if not play.is_walking and event.button == 0 and event.click_count == 1 { play.press() }
+      }
       on.click={if event.click_count == 0 { play.press() }}
     >
       if play.is_walking { "Milk" } else { "Walk" }

@@ -15,6 +15,20 @@ test "a double click on the picture milks once, and a press between aphids costs
   expect 2.9 < ant_position(tab) < 3.1
 }
 
+test "Walk acts as a mouse goes down on it, or when it's tapped" {
+  tab = open_blank_tab()
+  tab.add_touch_screen()
+  tab.visit("/")
+  tab.point_at("Walk", 20.0, 20.0)
+  tab.pointer_down()
+  expect tab.is_enabled("Pause")
+  tab.pointer_up()
+  tab.press("p")
+  wait(1s)
+  tab.tap("Walk")
+  expect tab.is_enabled("Pause")
+}
+
 test "a pause stops the ant and the filling, and the press that ends it doesn't milk" {
   tab = open_game()
   tab.click("Walk")

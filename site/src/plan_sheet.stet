@@ -1,6 +1,7 @@
 // The dialog in which the player works out a round. It's laid out as the loom is.
 import icons { Icon }
 import widgets/dialog
+import widgets/list_keys
 import ./aphid { place_count }
 import ./controls { focus_main_button }
 import ./names { in_walking_order, name }
@@ -66,7 +67,9 @@ view Crossings(plan: Plan) {
       </tr>
     </thead>
     <tbody>
-      for index in in_walking_order(plan.herd) { <Thread plan={plan} index={index}/> }
+      for row, index in in_walking_order(plan.herd) key row {
+        <Thread plan={plan} row={row} index={index}/>
+      }
     </tbody>
     <tfoot>
       <tr>
@@ -80,9 +83,24 @@ view Crossings(plan: Plan) {
 }
 
 // One aphid's row.
-view Thread(plan: Plan, index: Int) {
+view Thread(plan: Plan, row: Size, index: Int) {
   live aphid = plan.herd[index]
   live wait = plan.longest_wait(index)
+
+  // The arrows go from one crossing to the next.
+  fn move_focus(event: KeyEvent, lap: Size) {
+    if event.alt or event.ctrl or event.meta { return }
+    if list_keys.move_for(event.key, :row) is some(move) {
+      to = list_keys.item_after(move, lap, plan.round.laps.size, :stop, _ => true) else lap
+      Window.focus("crossing-{row}-{to}")
+    } else {
+      move = list_keys.move_for(event.key, :column) else return
+      to = list_keys.item_after(move, row, plan.herd.size, :stop, _ => true) else row
+      Window.focus("crossing-{to}-{lap}")
+    }
+
+    event.prevent_default()
+  }
 
   <tr class="dye-{index}" class.marked={@wait is not some(beats) or beats > @aphid.filling_time}>
     <th scope="row" class="who">
@@ -91,10 +109,12 @@ view Thread(plan: Plan, index: Int) {
     for lap, stops in plan.round.laps key lap {
       <td>
         <button
+          id="crossing-{row}-{lap}"
           class="plain crossing"
           aria-label="{name(index)}, lap {lap + 1}"
           aria-pressed={stops.has(@aphid.place)}
           on.click={planning.change(it => it.toggle(lap, index))}
+          on.keydown={move_focus(event, lap)}
         ></button>
       </td>
     }

@@ -1,8 +1,8 @@
-import test_tabs { BrowserTab, css }
+import test_tabs { BrowserTab, css, wait }
 import ./aphid { Aphid }
 import ./round { Round }
 import ./helpers {
-  advice_shown, first_version_save, make_plan, open_plan, open_saved_text, plan_shown,
+  advice_shown, ant_position, first_version_save, make_plan, open_plan, open_saved_text, plan_shown,
 }
 
 with test_tabs
@@ -100,4 +100,40 @@ test "eight aphids and six laps fit a phone, with room for a finger at each cros
   expect sheet.x >= 0.0 and sheet.x + sheet.width <= 390.0
   crossings = tab.bounding_boxes(css(".crossing"))
   expect crossings.size == 48 and crossings.all(box => box.width >= 32.0 and box.height >= 32.0)
+}
+
+test "the arrows go between crossings in walking order, and stop at the edges" {
+  tab = open_plan(4)
+  for key in ["tab", "up", "left", "down", "down", "down", "right", "right", "space"] {
+    tab.press(key)
+  }
+
+  expect tab.is_focused("Tansy, lap 2") and plan_shown(tab) == "Pip, Moss, Plum / Pip, Fern, Tansy"
+}
+
+test "the lap buttons keep the focus at their limits, and no key sets the ant walking" {
+  tab = open_plan(1)
+  for (button, laps) in [("Add a lap", 6), ("Remove a lap", 1)] {
+    tab.focus(button)
+    for _ in 0..8 { tab.press("space") }
+    expect tab.is_focused(button) and beats(tab).size == laps
+  }
+
+  // Another tab can take away the crossing that has the focus.
+  tab.click("Add a lap")
+  tab.focus("Pip, lap 2")
+  tab.store(:local, "plan/bean", none)
+  for key in ["space", "enter", "n", "p", "space"] { tab.press(key) }
+  wait(5s)
+  expect ant_position(tab) == 0.0 and beats(tab).size == 1
+}
+
+test "a double click that closes the plan doesn't set the ant walking, whatever is under it" {
+  set_time_limit(120s)
+  tab = open_plan(1)
+  tab.resize(1280, 720)
+  make_plan(tab, "Pip, Moss")
+  tab.double_click(each("Close", "Walk this plan"))
+  wait(2s)
+  expect tab.count(css("dialog")) == 0 and ant_position(tab) == 0.0
 }
