@@ -20,5 +20,7 @@ text { fill: var(--paper); font: 19px var(--font-heading); dominant-baseline: mi
 @keyframes weave { from { clip-path: inset(0 100% 0 0) } to { clip-path: inset(0) } }
 
 @media (max-width: 40rem) {
+  .cloth { max-height: none }
   text, .name { font-size: 32px }
+  .knot > * { scale: 1.5 }
 }

@@ -11,6 +11,10 @@ const width = 900.0
 // A short round is repeated until the cloth has about this many beats.
 const usual_beats = 56
 
+// A phone draws the cloth at a third of its size, so there a band keeps this height in any herd.
+const phone = "(max-width: 40rem)"
+const band_on_phone = 120.0
+
 // The size of a beat and of a band.
 data Weave { beat: F64, band: F64 }
 
@@ -22,11 +26,20 @@ fn Weave.thread(self) -> F64 { @band / F64(capacity + 1) }
 // While `is_playing`, a shuttle crosses the cloth and sounds each knot that it meets.
 pub view Cloth(herd: List<Aphid>, round: Round, is_playing: Bool) {
   var shuttle = 0
+  var is_on_phone = Window.matches_media(phone)
   live once = timetable(herd, round)
   live beats =
     List.filled_by(@once.size * usual_beats.ceil_div(@once.size), at => @once[at % @once.size])
-  live weave = Weave { beat: width / F64(@beats.size), band: min(104.0, 368.0 / F64(herd.size)) }
+  live band = if @is_on_phone { band_on_phone } else { min(104.0, 368.0 / F64(herd.size)) }
+  live weave = Weave { beat: width / F64(@beats.size), band: @band }
   live height = @weave.band * F64(herd.size)
+
+  task follow_window {
+    loop {
+      await Window.wait_for(["resize"])
+      @is_on_phone = Window.matches_media(phone)
+    }
+  }
 
   task play_tune {
     run while is_playing
