@@ -27,6 +27,10 @@ pub view Help(on.close) {
         <strong>"Keep a round. "</strong>
         "Find a routine of one to six laps that serves everyone, and walk it twice running with no spill or sticky place. There's always one to find."
       </li>
+      <li>
+        <strong>"Plan ahead. "</strong>
+        "“Plan a round” pauses the ant while you work one out. Press a crossing to tie a knot, which is a stop, and add laps until nobody waits longer than she takes to fill. Once it holds, “Walk this plan” starts the day over and marks your stops with gold knots. That doesn't count as help."
+      </li>
     </ul>
     <shortcuts.Sheet commands={commands}/>
     <footer><button class="honey" on.click={on.close()}>"Close"</button></footer>

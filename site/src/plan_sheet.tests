@@ -137,3 +137,9 @@ test "a double click that closes the plan doesn't set the ant walking, whatever 
   wait(2s)
   expect tab.count(css("dialog")) == 0 and ant_position(tab) == 0.0
 }
+
+test "the help explains planning" {
+  tab = open_plan(1)
+  for target in ["Close", "How to play"] { tab.click(target) }
+  expect ["Plan a round", "Walk this plan"].all(label => tab.has_text(css("dialog"), label))
+}
