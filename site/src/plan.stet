@@ -2,7 +2,9 @@
 import ./aphid { Aphid, Place }
 import ./diary { most_laps }
 import ./planner
-import ./round { Rehearsal, Round, after, are_real_stops, can_keep, lists_real_stops, never_spills }
+import ./round {
+  Rehearsal, Round, after, are_real_stops, can_keep, is_dry_after, lists_real_stops, never_spills,
+}
 import ./scene { Scene }
 
 pub type Plan { pub readonly herd: List<Aphid>, pub readonly round: Round }
@@ -85,6 +87,9 @@ pub fn Plan.first_spill(self) -> Spill? {
 
     next = rehearsal.next(@round)
     if next.has_spilled {
+      prove after(start, @round, beats + 1).has_spilled
+      proof if never_spills(Scene(@herd), @round) { is_dry_after(start, @round, beats + 1) }
+
       // Someone else may be full too, and be milked just in time.
       var scene = copy rehearsal.scene
       if @round.stops(rehearsal.lap).has(scene.ant.place) { _ = scene.milk() }

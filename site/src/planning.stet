@@ -3,7 +3,9 @@
 import storage
 import ./plan { Plan }
 import ./play
+import ./progress { Progress }
 import ./saved_plan { SavedPlan, todays_plan }
+import ./season { Season }
 
 live on_bean = storage.slot("plan/bean", SavedPlan {})
 live on_rose = storage.slot("plan/rose", SavedPlan {})
@@ -18,6 +20,12 @@ live saved = match play.season.plant {
 pub fn plan() -> Plan { todays_plan(play.season, @saved) }
 
 pub fn change(make_change: fn(edit Plan)) {
+  claim never uses Season.tick
+  claim never uses Season.milk
+  claim never uses Season.rain
+  claim never uses Progress.record
+  claim never uses Progress.forget
+
   // A tab that's behind closes its plan as it catches up, and so can't wipe that of a newer day.
   play.check_other_tabs()
   if not play.is_planning { return }

@@ -132,6 +132,8 @@ task pause_when_away {
 
 // The game's one button. It sets the ant walking, and after that it milks.
 pub fn press() {
+  claim if old @is_planning { @is_walking == old @is_walking }
+
   if @is_planning { return }
   if @is_walking { milk() } else { @is_walking = true }
 }
@@ -151,6 +153,12 @@ pub fn pass() {
 pub fn pause() { @is_walking = false }
 
 pub fn open_plan() {
+  claim @is_planning and not @is_walking
+  claim never uses Season.tick
+  claim never uses Season.milk
+  claim never uses Season.rain
+  claim never uses Storage.set
+
   pause()
   @is_planning = true
 }

@@ -2,10 +2,11 @@
 // runs in the page. Each function plays a game, and its claims say how that game has to go.
 import ./aphid { Aphid, Place }
 import ./diary { Lap }
+import ./plan { Plan }
 import ./progress { Progress }
 import ./round { Rehearsal, Round, after, is_dry_after, lists_real_stops, never_spills }
 import ./scene { Ant, Scene }
-import ./season { Season, is_dawn }
+import ./season { Guide, Route, Season, followed, is_dawn }
 
 // A player who follows the verified round from dawn goes through just the scenes that its rehearsal
 // did, and so never spills a drop.
@@ -33,6 +34,122 @@ pub fn follow_known_round(dawn: Season, beats: Size) -> Season {
   }
 
   season
+}
+
+// A player who milks at just a plan's gold knots has them all day, never spills a drop, and ends
+// the day after just the laps that she was told at dawn. This returns those laps, and the evening.
+pub fn follow_plan(take season: Season, plan: Plan) -> (Int, Season)? {
+  proved require not season.is_evening and plan.herd == season.garden.scene.herd()
+  proved require never_spills(Scene(plan.herd), plan.round)
+
+  // The rain that starts the day over takes what the aphids hold.
+  spec spilled = old season.garden.tally.spilled + old season.garden.scene.drops_held()
+  claim result is some((promised, evening))
+    and evening.is_evening
+    and evening.laps.size == promised
+    and evening.garden.tally.spilled == spilled
+
+  _ = season.walk_plan(plan)
+  promised = (try season.guide()).laps_to_go
+  round = plan.round
+  route = Route { round, lap_count: promised }
+
+  // The game goes just as the trial did, from which the laps were counted.
+  dawn = season.unguided()
+  var trial = copy dawn
+  for beat in 0..2 * round.beats() {
+    invariant trial == followed(dawn, round, beat) and is_same_day(season, trial)
+    invariant season.garden.tally.spilled == spilled and season.garden.scene.herd() == plan.herd
+    invariant season.is_evening or is_on_route(season, route)
+
+    spec (season_before, trial_before) = (season, trial)
+    trial = trial.next(round)
+    season = follow_knots(season, route)
+    proof the_day_stays_the_same(season_before, trial_before, season, trial, round)
+  }
+
+  (promised, season)
+}
+
+// One beat of that day, in which the player goes by the knots alone.
+fn follow_knots(before: Season, route: Route) -> Season {
+  proved require before.is_evening or is_on_route(before, route)
+  proved require lists_real_stops(route.round, before.garden.scene.herd())
+  claim before.is_evening
+    or before.guide() == Guide {
+      stops: route.round.stops(before.laps.size),
+      laps_to_go: route.lap_count - before.laps.size,
+    }
+
+  claim result == before.next(route.round)
+  claim result.is_evening or is_on_route(result, route)
+  claim result.garden.tally.spilled == before.garden.tally.spilled
+  claim result.garden.scene.herd() == before.garden.scene.herd()
+
+  var season = copy before
+  place = season.garden.scene.ant.place
+  if season.guide() is some(guide) and guide.stops.has(place) { _ = season.milk() }
+
+  // She's done with this place now, so the knots still stand, and nothing can spill.
+  spec stops = route.round.stops(before.laps.size)
+  proof if not before.is_evening {
+    a_stop_comes_in_its_turn(stops, place)
+    prove season.garden.scene.ant.place == place
+    prove if stops.has(place) { season.garden.scene.ant.has_milked }
+    prove season.lap.stops == stops.filter(stop => stop <= place)
+    prove is_on_route(season, route)
+    prove season.guide() is some(guide) and guide.stops == stops
+    prove if place == 11 { season.lap.stops == stops }
+  }
+
+  _ = season.tick()
+  prove route.round.stops(season.laps.size).filter(stop => stop < 0).is_empty()
+  prove if not season.is_evening and season.garden.scene.is_at_nest() {
+    season.lap.stops.is_empty() and is_on_route(season, route)
+  }
+
+  season
+}
+
+proof fn the_day_stays_the_same(
+  one: Season,
+  other: Season,
+  one_next: Season,
+  other_next: Season,
+  round: Round,
+) {
+  require is_same_day(one, other)
+    and one_next == one.next(round)
+    and other_next == other.next(round)
+  claim is_same_day(one_next, other_next)
+}
+
+spec fn is_same_day(one: Season, other: Season) -> Bool {
+  one.garden.scene == other.garden.scene
+    and one.laps == other.laps
+    and one.lap == other.lap
+    and one.is_evening == other.is_evening
+}
+
+// So far on this lap, the ant has made the route's stops and no others.
+spec fn is_on_route(season: Season, route: Route) -> Bool {
+  ant = season.garden.scene.ant
+  stops = route.round.stops(season.laps.size)
+  season.route == route
+    and season.lap.stops
+      == stops.filter(stop => stop < ant.place or (stop == ant.place and ant.has_milked))
+}
+
+proof fn a_stop_comes_in_its_turn(stops: [Place], place: Place) {
+  require every later in 0..stops.size {
+    every earlier in 0..later { stops[earlier] < stops[later] }
+  }
+
+  spec earlier = stops.filter(stop => stop < place)
+  claim stops.filter(stop => stop <= place)
+    == if stops.has(place) { earlier + [place] } else { earlier }
+
+  if stops.size > 0 { a_stop_comes_in_its_turn(stops[..stops.size - 1], place) }
 }
 
 // Whenever the player presses, the ant comes round to her nest again, and the beats that the loom

@@ -18,3 +18,10 @@ test "a round of two laps and three stops takes 27 beats" {
 }
 
 test "an evening that's saved comes back" { expect save_and_reload(played(:bean, 3)) is not none }
+
+test "following a plan's knots ends the day, early if it has a shorter round inside it" {
+  dawn = played(:bean, 0)
+  round = Round { laps: [[2], [2, 4], [2, 4]] }
+  plan = Plan.of(dawn.garden.scene.herd(), round) else panic("it doesn't fit")
+  expect follow_plan(dawn, plan) is some((3, evening)) and evening.days.size == 1
+}

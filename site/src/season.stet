@@ -215,6 +215,12 @@ pub fn Season.tick(edit self) -> List<Place> {
     }
   }
 
+  // A route lasts until the evening, or the end of a lap that differs from it.
+  claim if old @route is some(route) and not @is_evening {
+    has_strayed = next.is_at_nest() and old @lap.stops != route.round.stops(old @laps.size)
+    @route == if has_strayed { none } else { some(route) }
+  }
+
   // While the knots are shown, nothing spills unless the ant is at one and hasn't milked.
   claim if old @guide() is some(guide) {
     ant = old @garden.scene.ant
@@ -313,6 +319,11 @@ pub fn Season.walk_plan(edit self, plan: Plan) -> Bool {
     identical(self, old self)
   }
 
+  claim if result and @route is some(route) {
+    dusk = followed(@unguided(), plan.round, 2 * plan.round.beats())
+    dusk.is_evening and route.lap_count == dusk.laps.size
+  }
+
   // A plan isn't help, and doesn't make up for any.
   claim @was_shown == old @was_shown
 
@@ -329,16 +340,34 @@ pub fn Season.walk_plan(edit self, plan: Plan) -> Bool {
   true
 }
 
+// The season a beat later, if the ant milks when the round says so.
+pub fn Season.next(self, round: Round) -> Season {
+  var season = copy self
+  if round.stops(@laps.size).has(@garden.scene.ant.place) { _ = season.milk() }
+  _ = season.tick()
+  season
+}
+
+pub spec fn followed(start: Season, round: Round, beats: Int) -> Season {
+  if beats <= 0 { start } else { followed(start, round, beats - 1).next(round) }
+}
+
 // The season after the ant has followed a round for some beats, or until the evening.
 fn Season.following(self, round: Round, beats: Int) -> Season {
-  var season = copy self
-  for _ in 0..beats {
-    if round.stops(season.laps.size).has(season.garden.scene.ant.place) { _ = season.milk() }
-    _ = season.tick()
+  claim result == followed(self, round, beats)
+
+  var season = self
+  for beat in 0..beats {
+    invariant season == followed(self, round, beat)
+
+    season = season.next(round)
   }
 
   season
 }
+
+// The same season, with no round marked out.
+pub fn Season.unguided(self) -> Season { Season { ..self, route: none } }
 
 // Goes on from the evening to the next morning, which brings a newcomer.
 pub fn Season.start_next_day(edit self) {
