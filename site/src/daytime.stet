@@ -10,6 +10,9 @@ import ./plan_sheet { PlanSheet }
 import ./play
 
 pub view Daytime() {
+  // On a phone, the way here may have been at the foot of a tall cloth.
+  task show_garden { Window.scroll("html", 0, 0) }
+
   <div class="daytime">
     // Milking can't wait for a click. Setting out does, so that a finger can scroll past the
     // picture.
