@@ -92,11 +92,22 @@ How the game is played, in scene.stet, season.stet, diary.stet and promises.stet
   beat finds her full, and the place before hers is then sticky for two crossings.
 - Each lap is recorded as it was walked, and its recorded length is the beats that it took.
 - While a round's knots are on offer, nothing spills unless the player fails to milk at one. That
-  goes for a round that she was shown, and for one that was read from her own laps. A stop anywhere
-  else takes the knots away.
+  goes for a round that she was shown, a plan that she's walking, and a round that was read from her
+  own laps. A stop anywhere else takes the knots away.
 - A day ends just when the latest laps are a round of one to six laps twice over, all clean, and
   that round passes its rehearsal. Such a round would never spill if she went on following it.
 - Rain and "Show me a round" go back to dawn with the same herd. A morning adds just one aphid.
+
+Planning, in plan.stet, saved_plan.stet, season.stet and promises.stet:
+
+- A plan has one to six laps, and knots only at its herd's aphids. An edit changes just the knot or
+  the lap that it names.
+- A plan is judged to hold exactly when an ant who follows it from dawn would never spill. Just such
+  a plan, for today's herd, can be walked. That starts the day over as the rain does, and isn't help.
+- A player who milks at just a plan's gold knots has them all day, never spills a drop, and ends the
+  day after just the laps that were said to be left.
+- A saved plan is offered just when it's for this plant, seed and day, and it fits. Otherwise the
+  plan is yesterday's round, or on a first day one empty lap.
 
 Saving, in progress.stet, season.stet and promises.stet:
 
@@ -111,12 +122,18 @@ Saving, in progress.stet, season.stet and promises.stet:
 - Forgetting a season, to raise a new herd, drops no herd or day that the season doesn't have.
 
 The claims in app.stet cover every handler: a season is forgotten, and a new herd raised, only after
-a yes. They rely on Stet's experimental model of a page.
+a yes. Those in play.stet and planning.stet say that opening, editing or saving a plan never takes a
+beat, milks or calls the rain, that saving one never records or forgets a season, and that the main
+button doesn't start the ant while the plan is open. They all rely on Stet's experimental model of a
+page.
 
 ### Checked as it runs
 
 - Each newcomer's round is rehearsed before she's admitted. The search for it isn't proved. If it
   found no place, the page would report an error and place nobody.
+- A plan that fails its rehearsal is played on until someone spills, and a plan that's to be walked
+  is first played out to its evening. If either didn't happen in time, the page would report an
+  error, and give no verdict or knots. That they always do is only tested.
 - Each reload rehearses the saved rounds, and compares the seed's herd with the saved one.
 
 ### Only tested
@@ -130,14 +147,18 @@ a yes. They rely on Stet's experimental model of a page.
   worked out separately, and the search is compared with trying every round of one or two laps.
 - That a save from real play is always accepted, and reads back from its JSON. This is tried on
   generated seasons with mistakes in them. One test has several tabs open at once.
-- That knots are offered when they should be, and the count of laps to go.
+- That knots are offered when they should be, and the count of laps to go, other than for a plan.
+- A plan's longest waits, and who would spill first and on which lap. On generated plans, they're
+  compared with a timetable that's worked out separately.
+- That a plan is saved, comes back and is shared between tabs, and that the counts and the ant are
+  where they were when it's closed.
 - That the clock, keys and buttons make the right moves, and that each evening is saved.
 - That a tab catches up with the others, and that the page only ever adds to the save or forgets a
   season. No claim would stop a handler from replacing the whole save.
-- Everything that's drawn or said: the counts, the forecast, the knots, the loom and the cloth. Page
-  tests read these back, and one plays a whole season.
+- Everything that's drawn or said: the counts, the forecast, the knots, the loom, the plan and the
+  cloth. Page tests read these back, and one plays a whole season.
 
-No test listens to the sound.
+No test listens to the sound, and no screen reader has been tried.
 
 ## The code
 
@@ -147,10 +168,13 @@ It's all in site/src.
 |-|-|
 | The rules | aphid, tally, scene (one beat), round (verifying), garden (the three rules) |
 | The game | planner, plant, diary (noticing a round), season, progress |
+| The player's plan | plan (its edits and its verdict), saved_plan |
 | Only for proofs | promises (whole games), course (why the knots hold) |
 | Worked out for the screen | forecast, advice, timetable, geometry, names |
-| State | play, settings, commands, sound, flashes |
-| Views | app, daytime, evening and the parts that they draw, most with a style sheet beside them |
+| State | play, planning, settings, commands, sound, flashes |
+| Views | app, daytime, plan_sheet, evening and the parts that they draw, most with a style sheet beside them |
 
-The page uses Stet's look, icons, tabs, dialogs, toasts and shortcuts. It leaves out extra/data_table,
-since the loom and the cloth are drawings with nothing to sort or filter.
+The page uses Stet's look, icons, tabs, dialogs, toasts, shortcuts and list_keys. It leaves out
+extra/data_table, since the loom and the cloth are drawings with nothing to sort or filter. Nor does
+it or its grid suit the plan, whose rows have a fixed order, whose columns are laps and not a
+record's fields, and whose cells are buttons too narrow for its least column width on a phone.
