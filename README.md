@@ -177,4 +177,4 @@ It's all in site/src.
 The page uses Stet's look, icons, tabs, dialogs, toasts, shortcuts and list_keys. It leaves out
 extra/data_table, since the loom and the cloth are drawings with nothing to sort or filter. Nor does
 it or its grid suit the plan, whose rows have a fixed order, whose columns are laps and not a
-record's fields, and whose cells are buttons too narrow for its least column width on a phone.
+record's fields, and whose cells are buttons on a thread, with nothing to select, type or paste.
