@@ -15,8 +15,8 @@ been tried only in Chromium.
 ## How to play
 
 - **Tap the garden or press Space** to set the ant walking, and again beside an aphid to milk her.
-  P pauses. At the pace "Wait for me" timing doesn't matter: the ant waits at each aphid, and N passes.
-  While she stands still, Space presses any other button that has the focus.
+  P pauses, and B takes back a lap. At the pace "Wait for me" timing doesn't matter: the ant waits at
+  each aphid, and N passes. While she stands still, Space presses any other button that has the focus.
 - A lap takes 12 beats, and each stop adds one. An aphid's count is the beats that she can still wait.
 - An overfull aphid flicks her five drops onto the place before her own, which costs the ant a beat
   on each of her next two crossings.
@@ -56,6 +56,20 @@ The brief leaves these open, so they're this page's choices:
 - Only edits change a plan, and each is saved at once. It belongs to one day of one herd. Tabs on
   that day share it, and the latest edit wins. A tab that's behind catches up, and its edit is dropped.
 - A saved plan that's damaged or doesn't fit is dropped, and costs no finished day or other plan.
+
+## Taking back a lap
+
+- **"Take back a lap"**, or B, puts the ant on her nest, paused, at the start of the lap that she's
+  on. If she's on her nest already, it takes back the lap before. It goes as far back as dawn, the
+  last rain, "Show me a round" or "Walk this plan", and there it's disabled.
+- The aphids, the stems, the loom, the gold knots, the laps to go and the collected count are as they
+  were when that lap began, and the day goes on as if it had never been walked.
+- **A spill can't be unspilled.** Its drops stay in the spilled count, and the evening tells of them.
+  The aphid has her drops back too, so the spilled ones count as made on top of those, and the four
+  counts still agree. The lap's other drops come off the count of those made.
+- It isn't help, and doesn't make up for any. It never changes a finished day or the plan.
+- It works at every pace, walking or paused, and after a visit to another plant. A held key counts
+  once. B does nothing in the evening, or while the plan or the help is open.
 
 ## Limits
 
