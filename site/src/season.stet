@@ -21,6 +21,15 @@ pub data Day { round: Round, spilled: Size, was_shown: Bool }
 // A round that's marked out from dawn, and the laps that the day will take if it's followed.
 pub data Route { round: Round, lap_count: Int }
 
+// How things stood as the ant left her nest, with `number` laps behind her.
+type LapStart { number: Size, scene: Scene, collected: Size, draft: Draft?, route: Route? }
+  claim @scene.is_at_nest()
+  // Knots that come back can be trusted, just as they could then.
+  claim if @route is some(route) {
+    is_on_course(@scene, [], route.round, @number % route.round.laps.size)
+  }
+  claim if @draft is some(draft) { is_on_course(@scene, [], draft.round, 0) }
+
 pub type Season {
   pub readonly plant: Plant,
   pub readonly seed: Int,
@@ -35,6 +44,8 @@ pub type Season {
   was_shown: Bool = false,
   // The round that she was shown or the plan that she's walking, until a lap differs from it.
   pub readonly route: Route? = none,
+  // The start of each lap that can be taken back.
+  starts: List<LapStart> = [],
 }
   // Each morning after the first brings just one aphid.
   claim @garden.scene.aphids.size
@@ -51,6 +62,17 @@ pub type Season {
     is_on_course(@garden.scene, @lap.stops, route.round, @laps.size % route.round.laps.size)
   }
   claim if @draft is some(draft) { is_on_course(@garden.scene, @lap.stops, draft.round, 0) }
+  // By day, there's a start for each lap that the ant has set out on, and for no other.
+  claim @starts.size
+    == if @is_evening {
+      0
+    } else {
+      @laps.size + (if @garden.scene.is_at_nest() { 0 } else { 1 })
+    }
+  claim every number, start in @starts {
+    start.number == number and start.scene.herd() == @garden.scene.herd()
+  }
+  claim if @garden.scene.is_at_nest() { @lap == Lap {} }
   // No method changes an aphid's filling time or her place, or a day that's finished.
   claim every method {
     @plant == old @plant
@@ -58,6 +80,8 @@ pub type Season {
       and @days.starts_with(old @days)
       and @garden.scene.herd().starts_with(old @garden.scene.herd())
   }
+  // Nor does any unspill a drop.
+  claim every method { @garden.tally.spilled >= old @garden.tally.spilled }
 
 // The day has yet to begin: the ant is at her nest, every aphid is empty, and no lap is recorded.
 pub spec fn is_dawn(season: Season) -> Bool {
@@ -236,6 +260,7 @@ pub fn Season.tick(edit self) -> List<Place> {
     a_beat_keeps_course(@garden.scene, @lap.stops, draft.round, 0)
   }
 
+  if @garden.scene.is_at_nest() { @starts.push(@lap_start()) }
   spills: List<Place> = @garden.scene.aphids.filter(aphid => aphid.is_full()).map(it => it.place)
   @lap.spills.extend(spills)
   _ = @garden.tick()
@@ -254,6 +279,18 @@ pub fn Season.tick(edit self) -> List<Place> {
   spills
 }
 
+fn Season.lap_start(self) -> LapStart {
+  proved require @garden.scene.is_at_nest()
+
+  LapStart {
+    number: @laps.size,
+    scene: @garden.scene,
+    collected: @garden.tally.collected,
+    draft: @draft,
+    route: @route,
+  }
+}
+
 fn Season.finish_day(edit self, take round: Round) {
   require not @is_evening and @lap == Lap {}
 
@@ -262,7 +299,34 @@ fn Season.finish_day(edit self, take round: Round) {
   @garden.gather()
   @draft = none
   @route = none
+  @starts = []
   @is_evening = true
+}
+
+// Goes back to the start of the lap that the ant is on, or from her nest to the start of the one
+// before. Returns false if there's no such lap.
+pub fn Season.take_back_lap(edit self) -> Bool {
+  claim result == (not old @is_evening and old @has_set_out())
+  claim if result {
+    @garden.scene.is_at_nest()
+      and @lap == Lap {}
+      and @laps
+        == (old @laps)[..old @laps.size - (if old @garden.scene.is_at_nest() { 1 } else { 0 })]
+  } else {
+    identical(self, old self)
+  }
+
+  // It can't undo a spill, a finished day or help that was given, and it isn't help itself.
+  claim @garden.tally.spilled == old @garden.tally.spilled
+  claim @days == old @days and @is_evening == old @is_evening and @was_shown == old @was_shown
+
+  start = @starts.pop() else return false
+  @garden.go_back(start.scene, start.collected)
+  @laps.truncate(start.number)
+  @lap = Lap {}
+  @draft = start.draft
+  @route = start.route
+  true
 }
 
 // It's dawn on the same day, and what the herd held has been spilled.
@@ -286,6 +350,7 @@ pub fn Season.rain(edit self) {
   @lap = Lap {}
   @draft = none
   @route = none
+  @starts = []
 }
 
 // Starts the day over, with the round that was verified for this herd as a guide.

@@ -194,3 +194,106 @@ test "so does any plan that's reached from the known round by edits that keep it
 
   expect ends_as_promised(season, plan)
 }
+
+test "a spill on a lap that's taken back is still counted, and the evening tells of it" {
+  var season = Season(:bean, 1)
+  walk_lap(edit season, [])
+  walk_lap(edit season, [4])
+  expect season.garden.tally == Tally { made: 11, collected: 2, spilled: 5 }
+  expect season.take_back_lap() and season.garden.tally == Tally { made: 10, spilled: 5 }
+  expect season.take_back_lap() and season.garden.tally == Tally { made: 5, spilled: 5 }
+  expect season.garden.scene == Season(:bean, 1).garden.scene and not season.take_back_lap()
+  for _ in 0..2 { walk_lap(edit season, [2, 4]) }
+  expect season.days == [Day { round: Round { laps: [[2, 4]] }, spilled: 5, was_shown: false }]
+}
+
+test "a finished day can't be taken back, in its evening or on the next morning" {
+  var season = played(:bean, 1)
+  expect not season.take_back_lap() and season == played(:bean, 1)
+  season.start_next_day()
+  dawn = copy season
+  walk_lap(edit season, [2, 4])
+  expect season.take_back_lap() and not season.take_back_lap() and season == dawn
+}
+
+// A slip does the opposite of what the known round or the knots ask, for one beat.
+type Move = follow(beats: u8) | slip | take_back | start_over(Restart)
+type Restart = rain | show_round | walk_plan
+
+fn take_beat(edit season: Season, is_pressed: Bool) {
+  if is_pressed { _ = season.milk() }
+  _ = season.tick()
+}
+
+fn is_asked(season: Season) -> Bool {
+  stops = season.guide()?.stops else season.garden.known_round.stops(season.laps.size)
+  stops.has(season.garden.scene.ant.place)
+}
+
+fn replayed(take season: Season, presses: [Bool]) -> Season {
+  for is_pressed in presses { take_beat(edit season, is_pressed) }
+  season
+}
+
+// All that a player can see, other than the spills that are counted.
+fn look_alike(one: Season, other: Season) -> Bool {
+  one.garden.scene == other.garden.scene
+    and one.garden.tally.collected == other.garden.tally.collected
+    and (one.laps, one.lap, one.guide()) == (other.laps, other.lap, other.guide())
+    and one.days.map(day => (day.round, day.was_shown))
+      == other.days.map(day => (day.round, day.was_shown))
+}
+
+// The model never takes anything back. It drops a lap's presses, and plays the rest again from
+// dawn.
+test "a day with laps taken back goes just as one in which they were never walked" (
+  plant: Plant,
+  days: DaysDone,
+  moves: [Move; 40],
+) {
+  set_time_limit(120s)
+  var season = played(plant, days)
+  season.start_next_day()
+  var dawn = copy season, model = copy season, spilled = 0
+  var presses = List<Bool>(), departures = List<Int>()
+  for move in moves {
+    if season.is_evening { break }
+    match move {
+      :follow(_) | :slip => for _ in 0..if move is :follow(beats) { beats % 32 } else { 1 } {
+        if model.is_evening { break }
+        if model.garden.scene.is_at_nest() { departures.push(presses.size) }
+        is_pressed = is_asked(model) != (move is :slip)
+        presses.push(is_pressed)
+        spilled -= model.garden.tally.spilled
+        take_beat(edit model, is_pressed)
+        spilled += model.garden.tally.spilled
+        take_beat(edit season, is_pressed)
+      }
+      :take_back => {
+        expect season.take_back_lap() == not departures.is_empty()
+        presses.truncate(departures.pop() else 0)
+        model = replayed(dawn, presses)
+      }
+      :start_over(restart) => {
+        spilled += model.garden.scene.drops_held()
+        start_over(edit season, restart)
+        start_over(edit model, restart)
+        (dawn, presses, departures) = (model, [], [])
+      }
+    }
+
+    tally = season.garden.tally
+    expect look_alike(season, model) and tally.spilled == spilled
+    expect tally.made == tally.collected + spilled + model.garden.scene.drops_held()
+  }
+
+  if season.is_evening { expect season.days[days].spilled == spilled }
+}
+
+fn start_over(edit season: Season, restart: Restart) {
+  match restart {
+    :rain => season.rain()
+    :show_round => season.show_round()
+    :walk_plan => expect season.walk_plan(plan_of(season, season.garden.known_round.laps))
+  }
+}
