@@ -2,12 +2,13 @@
 import widgets/shortcuts { Command }
 import ./play
 
-pub type Move = press | pass | pause
+pub type Move = press | pass | pause | take_back
 
 pub const commands: List<Command<Move>> = [
   Command { id: Move.press, label: "Walk, or milk", keys: "space" },
   Command { id: Move.pass, label: "Pass an aphid, when the ant waits for you", keys: "n" },
   Command { id: Move.pause, label: "Pause", keys: "p" },
+  Command { id: Move.take_back, label: "Take back a lap", keys: "b" },
 ]
 
 var listener = shortcuts.Listener()
@@ -22,5 +23,6 @@ pub fn hear(event: KeyEvent) {
     :press => play.press()
     :pass => play.pass()
     :pause => play.pause()
+    :take_back => play.take_back_lap()
   }
 }

@@ -45,6 +45,17 @@ pub view MainButtons() {
     >
       <Icon name={icons.pause}/>
     </button>
+    <button
+      class="take-back"
+      disabled={not play.season.has_set_out()}
+      on.keydown={leave_space_to_buttons(event)}
+      on.click={
+        play.take_back_lap()
+        focus_main_button()
+      }
+    >
+      <Icon name={icons.undo_2}/>"Take back a lap"
+    </button>
   </div>
 }
 

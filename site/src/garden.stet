@@ -85,11 +85,13 @@ pub fn Garden.gather(edit self) {
   @scene = Scene(@scene.herd())
 }
 
-// Goes back to an earlier scene, and to what had been collected by then. Spills stay spilled, and so
-// their drops still count as made.
+// Goes back to an earlier scene, and to what had been collected by then. Spills stay spilled, and
+// so their drops still count as made.
 pub fn Garden.go_back(edit self, take scene: Scene, collected: Size) {
   proved require scene.herd() == @scene.herd()
-  claim @scene == old scene and @tally.collected == collected and @tally.spilled == old @tally.spilled
+  claim @scene == old scene
+    and @tally.collected == collected
+    and @tally.spilled == old @tally.spilled
 
   @tally.collected = collected
   @tally.made = collected + @tally.spilled + scene.drops_held()

@@ -114,6 +114,13 @@ pub fn walk_lap(tab: BrowserTab, stops: [Int]) {
   wait(if stops.has(11) { beat * 5 / 4 } else { beat * 3 / 4 })
 }
 
+pub fn follow_knots(tab: BrowserTab, laps: Int) {
+  tab.press("space")
+  for _ in 0..laps { walk_lap(tab, knot_places(tab)) }
+}
+
+pub fn summary(tab: BrowserTab) -> Text { tab.texts(css(".summary > span")).join("") }
+
 // Where each aphid is drawn, in the order in which they came.
 pub fn places(tab: BrowserTab) -> List<Int> {
   List.filled_by(tab.count(css(".aphid")), index => {

@@ -1,18 +1,11 @@
 // What a plan does to the day, and how it's kept.
 import test_tabs { BrowserTab, css, open_tab, wait }
 import ./helpers {
-  advice_shown, ant_position, drop_counts, knot_places, make_plan, open_game, open_plan, open_saved,
-  plan_shown, played, save_elsewhere, wait_beats, walk_lap, walk_to,
+  advice_shown, ant_position, drop_counts, follow_knots, knot_places, make_plan, open_game,
+  open_plan, open_saved, plan_shown, played, save_elsewhere, summary, wait_beats, walk_lap, walk_to,
 }
 
 with test_tabs
-
-fn follow_knots(tab: BrowserTab, laps: Int) {
-  tab.press("space")
-  for _ in 0..laps { walk_lap(tab, knot_places(tab)) }
-}
-
-fn summary(tab: BrowserTab) -> Text { tab.texts(css(".summary > span")).join("") }
 
 test "planning leaves the day where it was, and walking the plan starts it over, but isn't help" {
   tab = open_game()

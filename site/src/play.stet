@@ -185,6 +185,14 @@ pub fn walk_plan(plan: Plan) {
   stand_still()
 }
 
+pub fn take_back_lap() {
+  // Nothing is saved, so neither a finished day nor the plan is changed there.
+  claim never uses Storage.set
+
+  if @is_planning { return }
+  if @season.take_back_lap() { stand_still() }
+}
+
 fn stand_still() {
   @is_walking = false
   @is_planning = false

@@ -1,0 +1,197 @@
+// Taking back a lap, as a player does it.
+import test_tabs { BrowserTab, css, wait }
+import ./helpers {
+  advice_shown, ant_position, beat, drop_counts, follow_knots, knot_places, make_plan, open_game,
+  open_plan, open_saved_text, plan_shown, summary, walk_lap, walk_to,
+}
+
+with test_tabs
+
+const button = "Take back a lap"
+
+// Walks part of a lap, with these stops.
+fn walk_as_far_as(tab: BrowserTab, end: Int, stops: [Int]) {
+  for place in stops {
+    walk_to(tab, place)
+    tab.press("space")
+    wait(beat / 2)
+  }
+
+  walk_to(tab, end)
+}
+
+fn beats_left(tab: BrowserTab) -> List<Text> { tab.texts(css(".beats-left")) }
+
+fn finished_laps(tab: BrowserTab) -> List<Text> { tab.texts(css(".weft .beats")) }
+
+test "taking back the first lap leaves the ant standing at dawn, where the button is disabled" {
+  tab = open_game()
+  dawn = tab.screen()
+  expect tab.is_disabled(button)
+  tab.press("space")
+  walk_as_far_as(tab, 9, [2, 4])
+  expect drop_counts(tab) == ["0", "0", "3", "3"]
+  tab.click(button)
+  wait(1m)
+  expect ant_position(tab) == 0.0 and beats_left(tab) == ["15", "31"] and tab.is_focused("Walk")
+  expect drop_counts(tab) == ["0", "0", "0", "0"] and tab.is_disabled(button)
+  expect tab.screen() == dawn and tab.count(css(".weft .stop")) == 0
+}
+
+test "knots that a slip took away come back, and the round is still found without help" {
+  tab = open_game()
+  tab.press("space")
+  walk_lap(tab, [2, 4])
+  walk_as_far_as(tab, 6, [2])
+  expect knot_places(tab).is_empty() and drop_counts(tab) == ["4", "0", "3", "7"]
+  tab.click(button)
+  expect beats_left(tab) == ["3", "22"] and drop_counts(tab) == ["0", "0", "5", "5"]
+  expect knot_places(tab) == [2, 4] and advice_shown(tab).contains("for 1 more lap ")
+  follow_knots(tab, 1)
+  expect summary(tab).ends_with("You found it yourself, and never spilled a drop.")
+  expect drop_counts(tab) == ["11", "0", "0", "11"] and not tab.is_visible(button)
+  evening = tab.screen()
+  tab.press("b")
+  expect tab.screen() == evening
+}
+
+// At the patient pace, gives each of these keys to the next aphid at whom the ant waits.
+fn answer(tab: BrowserTab, keys: [Str]) {
+  for key in keys {
+    wait(10s)
+    tab.press(key)
+  }
+}
+
+test "B does nothing under the plan, counts once when it's held, and works at the patient pace" {
+  tab = open_game()
+  tab.click("Wait for me")
+  tab.press("space")
+  answer(tab, ["space", "n", "space", "space", "space", "n"])
+  walk_to(tab, 5)
+  tab.press("p")
+  expect drop_counts(tab) == ["10", "0", "3", "13"]
+  paused = tab.screen()
+  tab.click("Plan a round")
+  tab.press("b")
+  tab.click("Close")
+  expect tab.screen() == paused
+
+  tab.key_down("b")
+  for _ in 0..3 { tab.key_repeat("b") }
+  tab.key_up("b")
+  expect drop_counts(tab) == ["6", "0", "5", "11"] and finished_laps(tab) == ["13", "14"]
+  tab.press("b")
+  expect beats_left(tab) == ["4", "18"] and drop_counts(tab) == ["0", "0", "5", "5"]
+  expect finished_laps(tab) == ["13"] and tab.count(css(".weft .stop")) == 1
+  tab.press("space")
+  wait(30s)
+  expect tab.texts(css(".sr-only[role=status]")) == ["Pip can wait 2 beats. Milk or pass?"]
+}
+
+test "a plan's knots come back once the lap that strayed from them is taken back" {
+  tab = open_plan(3)
+  make_plan(tab, "Pip, Moss, Plum / Pip, Fern")
+  tab.click("Walk this plan")
+  saved = (tab.stored(:local, "progress"), tab.stored(:local, "plan/bean"))
+  follow_knots(tab, 2)
+  walk_lap(tab, [2, 4])
+  walk_to(tab, 1)
+  tab.press("p")
+  tab.click(button)
+  expect drop_counts(tab) == ["40", "0", "11", "51"] and knot_places(tab).is_empty()
+  tab.click(button)
+  expect drop_counts(tab) == ["32", "0", "9", "41"] and knot_places(tab) == [2, 4, 11]
+  expect advice_shown(tab).contains("for 2 more laps")
+  expect (tab.stored(:local, "progress"), tab.stored(:local, "plan/bean")) == saved
+  tab.click("Plan a round")
+  expect plan_shown(tab) == "Pip, Moss, Plum / Pip, Fern"
+  tab.click("Close")
+  follow_knots(tab, 2)
+  expect tab.is_visible("A round you can keep") and drop_counts(tab) == ["61", "0", "0", "61"]
+}
+
+// Place 3 is at 270 degrees, and a puddle is drawn at full size while it has both of its crossings.
+fn puddle(tab: BrowserTab) -> Text? { tab.attribute(css(".puddle"), "transform") }
+
+test "a place that the lap had worn is as sticky as it was" {
+  tab = open_game()
+  tab.press("space")
+  for _ in 0..3 { walk_lap(tab, [2]) }
+  walk_as_far_as(tab, 7, [2, 4])
+  expect drop_counts(tab) == ["14", "5", "2", "21"]
+  expect puddle(tab) == "rotate(270.00) translate(0 -228) scale(0.7)"
+  tab.click(button)
+  expect beats_left(tab) == ["4", "24"] and drop_counts(tab) == ["8", "5", "4", "17"]
+  expect puddle(tab) == "rotate(270.00) translate(0 -228) scale(1)"
+}
+
+test "a spill stays spilled when its lap is taken back, though its sticky place goes" {
+  tab = open_game()
+  tab.press("space")
+  for _ in 0..2 { walk_lap(tab, [2]) }
+  walk_as_far_as(tab, 9, [2])
+  expect drop_counts(tab)[1] == "5" and tab.count(css(".puddle")) == 1
+  tab.click(button)
+  expect drop_counts(tab) == ["4", "5", "7", "16"] and tab.count(css(".puddle")) == 0
+  tab.press("space")
+  for _ in 0..2 { walk_lap(tab, [2, 4]) }
+  expect summary(tab).ends_with("You found it yourself, and spilled 5 drops on the way.")
+  evening = tab.screen()
+  tab.reload()
+  expect tab.screen() == evening
+}
+
+test "nothing is taken back past the rain, a shown round or a plan that's walked" {
+  tab = open_game()
+  tab.press("space")
+  walk_lap(tab, [2, 4])
+  walk_as_far_as(tab, 7, [2, 4])
+  tab.click("Call the rain")
+  expect drop_counts(tab) == ["6", "2", "0", "8"] and tab.is_disabled(button)
+  tab.press("space")
+  walk_as_far_as(tab, 5, [2])
+  tab.click(button)
+  tab.press("b")
+  expect drop_counts(tab) == ["6", "2", "0", "8"] and tab.is_disabled(button)
+
+  tab.press("space")
+  walk_to(tab, 1)
+  tab.click("Show me a round")
+  expect tab.is_disabled(button)
+  tab.press("space")
+  walk_to(tab, 1)
+  expect tab.is_enabled(button)
+  tab.click("Plan a round")
+  make_plan(tab, "Pip, Moss")
+  tab.click("Walk this plan")
+  expect tab.is_disabled(button)
+}
+
+const thistles_third_evening = """
+  \{"plant":"thistle","seasons":[\{"plant":"thistle","seed":77,"days":[
+  \{"round":\{"laps":[[2,4,8,11],[2,6,8]]},"spilled":0,"was_shown":false},
+  \{"round":\{"laps":[[2,4,8,11],[2,6,8,10]]},"spilled":0,"was_shown":false},
+  \{"round":\{"laps":[[2,4,8,11],[2,8,10,11],[2,6,8,9]]},"spilled":0,"was_shown":false}
+  ],"collected":187}]}
+  """
+
+test "a slip on the thistle's eighth lap can be taken back, even after a visit to the rose" {
+  set_time_limit(120s)
+  tab = open_saved_text(thistles_third_evening)
+  tab.click("Morning: meet Wren")
+  tab.click("Show me a round")
+  follow_knots(tab, 7)
+  walk_as_far_as(tab, 7, [2, 4, 6])
+  tab.press("p")
+  expect knot_places(tab).is_empty() and drop_counts(tab) == ["298", "0", "15", "313"]
+  tab.click("Rose")
+  expect tab.is_disabled(button)
+  tab.click("Thistle")
+  tab.press("b")
+  expect drop_counts(tab) == ["287", "0", "16", "303"] and knot_places(tab) == [2, 6, 8, 9]
+  expect advice_shown(tab).contains("for 1 more lap ")
+  follow_knots(tab, 1)
+  expect summary(tab).ends_with("You kept it with help, and never spilled a drop.")
+  expect drop_counts(tab) == ["319", "0", "0", "319"]
+}
