@@ -28,6 +28,10 @@ pub view Help(on.close) {
         "Find a routine of one to six laps that serves everyone, and walk it twice running with no spill or sticky place. There's always one to find."
       </li>
       <li>
+        <strong>"Try a lap again. "</strong>
+        "“Take back a lap”, or B, puts the ant back on her nest, with the aphids, the stems and the knots as they were when the lap began. Press it again for the lap before, as far back as the day last started. What she collected on that lap comes off your count, but spilled drops stay spilled. It doesn't count as help."
+      </li>
+      <li>
         <strong>"Plan ahead. "</strong>
         "“Plan a round” pauses the ant while you work one out. Press a crossing to tie a knot, which is a stop, and add laps until nobody waits longer than she takes to fill. Once it holds, “Walk this plan” starts the day over and marks your stops with gold knots. That doesn't count as help."
       </li>

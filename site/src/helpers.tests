@@ -121,6 +121,13 @@ pub fn follow_knots(tab: BrowserTab, laps: Int) {
 
 pub fn summary(tab: BrowserTab) -> Text { tab.texts(css(".summary > span")).join("") }
 
+// Whether a click on the middle of a control would land on another, if the first went away.
+pub fn is_over(tab: BrowserTab, control: Str, selector: Str) -> Bool {
+  (top, under) = (tab.bounding_box(control), tab.bounding_box(css(selector)))
+  under.x < top.x + top.width / 2.0 < under.x + under.width
+    and under.y < top.y + top.height / 2.0 < under.y + under.height
+}
+
 // Where each aphid is drawn, in the order in which they came.
 pub fn places(tab: BrowserTab) -> List<Int> {
   List.filled_by(tab.count(css(".aphid")), index => {

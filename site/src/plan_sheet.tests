@@ -2,7 +2,8 @@ import test_tabs { BrowserTab, css, wait }
 import ./aphid { Aphid }
 import ./round { Round }
 import ./helpers {
-  advice_shown, ant_position, first_version_save, make_plan, open_plan, open_saved_text, plan_shown,
+  advice_shown, ant_position, first_version_save, is_over, make_plan, open_plan, open_saved_text,
+  plan_shown,
 }
 
 with test_tabs
@@ -131,8 +132,9 @@ test "the lap buttons keep the focus at their limits, and no key sets the ant wa
 test "a double click that closes the plan doesn't set the ant walking, whatever is under it" {
   set_time_limit(120s)
   tab = open_plan(1)
-  tab.resize(1280, 720)
+  tab.resize(1280, 768)
   make_plan(tab, "Pip, Moss")
+  expect is_over(tab, "Walk this plan", "#press")
   tab.double_click(each("Close", "Walk this plan"))
   wait(2s)
   expect tab.count(css("dialog")) == 0 and ant_position(tab) == 0.0

@@ -1,8 +1,9 @@
 // Taking back a lap, as a player does it.
 import test_tabs { BrowserTab, css, wait }
+import ./settings { Pace }
 import ./helpers {
-  advice_shown, ant_position, beat, drop_counts, follow_knots, knot_places, make_plan, open_game,
-  open_plan, open_saved_text, plan_shown, summary, walk_lap, walk_to,
+  advice_shown, ant_position, beat, drop_counts, follow_knots, is_over, knot_places, make_plan,
+  open_game, open_plan, open_saved, open_saved_text, plan_shown, played, summary, walk_lap, walk_to,
 }
 
 with test_tabs
@@ -194,4 +195,89 @@ test "a slip on the thistle's eighth lap can be taken back, even after a visit t
   follow_knots(tab, 1)
   expect summary(tab).ends_with("You kept it with help, and never spilled a drop.")
   expect drop_counts(tab) == ["319", "0", "0", "319"]
+}
+
+// A game that's paused on place 5 of its third lap.
+fn open_third_lap() -> BrowserTab {
+  tab = open_game()
+  tab.press("space")
+  for _ in 0..2 { walk_lap(tab, [2]) }
+  walk_to(tab, 5)
+  tab.press("p")
+  tab
+}
+
+test "the help explains it, and B does nothing until the help is closed" {
+  tab = open_third_lap()
+  paused = tab.screen()
+  tab.click("How to play")
+  expect tab.has_text(css("dialog ul"), "“Take back a lap”, or B, puts the ant back on her nest")
+  expect tab.has_text(css("dialog dl"), button)
+  for key in ["b", "tab", "b", "tab", "b"] { tab.press(key) }
+  tab.click("Close")
+  expect tab.screen() == paused
+  tab.press("b")
+  expect ant_position(tab) == 0.0
+}
+
+test "a key that's held on the button counts once, and doesn't set the ant walking" {
+  tab = open_third_lap()
+  key = each("enter", "space")
+  tab.focus(button)
+  tab.key_down(key)
+  for _ in 0..3 { tab.key_repeat(key) }
+  tab.key_up(key)
+  expect finished_laps(tab) == ["13", "13"] and ant_position(tab) == 0.0 and tab.is_focused("Walk")
+}
+
+test "both clicks of a double click count" {
+  tab = open_third_lap()
+  tab.double_click(button)
+  expect finished_laps(tab) == ["13"]
+}
+
+test "a double click that closes the plan takes nothing back, though the button is under it" {
+  tab = open_saved(played(:rose, 3))
+  tab.resize(390, 800)
+  tab.click(css("footer .honey"))
+  tab.press("space")
+  walk_to(tab, 1)
+  tab.press("p")
+  paused = tab.screen()
+  tab.click("Plan a round")
+  expect is_over(tab, "Close", ".take-back")
+  tab.double_click("Close")
+  expect tab.screen() == paused
+}
+
+test "it stops an ant who's walking at any pace, even in the middle of a milking" {
+  tab = open_game()
+  tab.click(Pace.all[each(0..4)].title)
+  dawn = tab.screen()
+  tab.press("space")
+  while ant_position(tab) < 1.9 { wait(50ms) }
+  tab.press("space")
+  expect tab.count(css(".weft .stop")) == 1
+  tab.press("b")
+  wait(5s)
+  expect tab.screen() == dawn and ant_position(tab) == 0.0 and beats_left(tab) == ["15", "31"]
+}
+
+test "on a phone, the button and the whole garden are in view together" {
+  tab = open_saved_text(thistles_third_evening)
+  tab.store(:local, "settings", `{"has_sound": false, "pace": "patient"}`)
+  tab.resize(390, 800)
+  tab.reload()
+  tab.click("Morning: meet Wren")
+  tab.press("space")
+  wait(5s)
+  expect tab.is_visible("Pass")
+  for _ in 0..2 {
+    for box in [tab.bounding_box(css(".picture")), tab.bounding_box(button)] {
+      expect box.x >= 0.0 and box.x + box.width <= 390.0
+      expect box.y >= 0.0 and box.y + box.height <= 800.0
+    }
+
+    if tab.is_enabled(button) { tab.click(button) }
+  }
 }
