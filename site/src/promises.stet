@@ -5,8 +5,9 @@ import ./diary { Lap }
 import ./plan { Plan }
 import ./progress { Progress }
 import ./round { Rehearsal, Round, after, is_dry_after, lists_real_stops, never_spills }
+import ./saved_plan { SavedPlan, todays_plan }
 import ./scene { Ant, Scene }
-import ./season { Guide, Route, Season, followed, is_dawn }
+import ./season { Guide, Route, Season, followed, is_a_lap_on, is_dawn, is_same_but_for_spills }
 
 // A player who follows the verified round from dawn goes through just the scenes that its rehearsal
 // did, and so never spills a drop.
@@ -177,6 +178,67 @@ pub fn time_a_lap(take season: Season, presses: [Bool; 36]) -> (Int, Lap)? {
 spec fn beats_into_lap(season: Season) -> Int {
   ant = season.garden.scene.ant
   ant.place + season.lap.stops.size + season.lap.wades - (ant.stay() - 1 - ant.beats_here)
+}
+
+// However much of a lap is walked, and whenever the player presses, taking it back leaves no trace
+// but its spills. This returns the season before it's taken back, and after.
+pub fn walk_and_take_back(start: Season, presses: [Bool]) -> (Season, Season) {
+  proved require not start.is_evening and start.garden.scene.is_at_nest()
+  claim result.0.is_evening
+    or (is_same_but_for_spills(result.1, start)
+      and result.1.days == start.days
+      and result.1.garden.tally.spilled == result.0.garden.tally.spilled)
+
+  var season = copy start
+  _ = season.tick()
+  for is_pressed in presses {
+    invariant season.is_evening or is_a_lap_on(season, start)
+
+    if season.garden.scene.is_at_nest() { break }
+    if is_pressed { _ = season.milk() }
+    _ = season.tick()
+  }
+
+  walked = copy season
+  _ = season.take_back_lap()
+  (walked, season)
+}
+
+// The plan that's offered is the same afterward, whether it was saved or is yesterday's round.
+pub fn plan_after_taking_back(take season: Season, saved: SavedPlan) -> Plan {
+  proved require not season.is_evening
+  claim result == todays_plan(old season, saved)
+
+  _ = season.take_back_lap()
+  todays_plan(season, saved)
+}
+
+pub type Move = milk | beat | take_back
+
+fn moved(take season: Season, move: Move) -> Season {
+  match move {
+    :milk => _ = season.milk()
+    :beat => _ = season.tick()
+    :take_back => _ = season.take_back_lap()
+  }
+
+  season
+}
+
+// The spills of a lap that was taken back change nothing that follows: the same moves bring the
+// same scenes, the same knots and the same end to the day.
+pub fn play_side_by_side(take one: Season, take other: Season, moves: [Move]) -> (Season, Season) {
+  proved require is_same_but_for_spills(one, other)
+  claim is_same_but_for_spills(result.0, result.1) and result.0.guide() == result.1.guide()
+
+  for move in moves {
+    invariant is_same_but_for_spills(one, other)
+
+    one = moved(one, move)
+    other = moved(other, move)
+  }
+
+  (one, other)
 }
 
 // An evening that's saved comes back with the same aphids, counts and cloths, if it comes back.

@@ -405,6 +405,32 @@ pub fn Season.walk_plan(edit self, plan: Plan) -> Bool {
   true
 }
 
+// Two seasons that differ only in how many drops have been spilled, and so in how many were made.
+pub spec fn is_same_but_for_spills(one: Season, other: Season) -> Bool {
+  one.garden.scene == other.garden.scene
+    and one.garden.known_round == other.garden.known_round
+    and one.garden.tally.collected == other.garden.tally.collected
+    and one.days.size == other.days.size
+    and (every i, day in one.days { day == Day { ..other.days[i], spilled: day.spilled } })
+    and one.is_evening == other.is_evening
+    and one.laps == other.laps
+    and one.lap == other.lap
+    and one.draft == other.draft
+    and one.route == other.route
+    and one.was_shown == other.was_shown
+    and one.starts == other.starts
+}
+
+// The ant has left the nest where she stood in `start`, and hasn't left it again.
+pub spec fn is_a_lap_on(now: Season, start: Season) -> Bool {
+  start.garden.scene.is_at_nest()
+    and now.starts == start.starts + [start.lap_start()]
+    and now.laps.starts_with(start.laps)
+    and now.days == start.days
+    and now.was_shown == start.was_shown
+    and now.garden.known_round == start.garden.known_round
+}
+
 // The season a beat later, if the ant milks when the round says so.
 pub fn Season.next(self, round: Round) -> Season {
   var season = copy self
