@@ -65,8 +65,8 @@ The brief leaves these open, so they're this page's choices:
 - The aphids, the stems, the loom, the gold knots, the laps to go and the collected count are as they
   were when that lap began, and the day goes on as if it had never been walked.
 - **A spill can't be unspilled.** Its drops stay in the spilled count, and the evening tells of them.
-  The aphid has her drops back too, so the spilled ones count as made on top of those, and the four
-  counts still agree. The lap's other drops come off the count of those made.
+  The count of drops made goes back to what it was when the lap began, plus the drops spilled since,
+  so that the four counts still agree.
 - It isn't help, and doesn't make up for any. It never changes a finished day or the plan.
 - It works at every pace, walking or paused, and after a visit to another plant. A held key counts
   once. B does nothing in the evening, or while the plan or the help is open.
@@ -92,7 +92,8 @@ and say nothing of a move that panics.
 The brief's three rules, in garden.stet:
 
 1. Every drop that was made has been collected or spilled, or is still on an aphid.
-2. No beat, milking, rain, dusk or newcomer changes an aphid's filling time or her place.
+2. No beat, milking, rain, dusk, newcomer or lap that's taken back changes an aphid's filling time
+   or her place.
 3. A newcomer is admitted only to a free place, and with a round for the enlarged herd. A player who
    follows that round from dawn never spills a drop, however long the day lasts. The page rehearses
    the round twice, and the proofs show that twice is enough, and that the game goes through the
@@ -123,6 +124,18 @@ Planning, in plan.stet, saved_plan.stet, season.stet and promises.stet:
 - A saved plan is offered just when it's for this plant, seed and day, and it fits. Otherwise the
   plan is yesterday's round, or on a first day one empty lap.
 
+Taking back a lap, in season.stet and promises.stet:
+
+- A lap can be taken back just when it's day, and the ant has left her nest since the day last
+  started. That puts her on her nest, and drops just the lap that she's on, or else the one before.
+- However much of the lap was walked, the aphids, the stems, the earlier laps, the knots, the laps to
+  go and the collected count are then as they were when it began.
+- Whatever beats, milkings and takings back follow, they go just as they would if it had never been
+  walked, and end the day on the same beat with the same round. Only the counts of drops spilled and
+  made can differ.
+- No move lowers the spilled count, and each evening's days account for all of it.
+- It changes no finished day, nor the plan that's offered, nor whether the player has had help.
+
 Saving, in progress.stet, season.stet and promises.stet:
 
 - If a saved evening comes back, it has the same aphids, counts and rounds. A first day comes back
@@ -138,8 +151,8 @@ Saving, in progress.stet, season.stet and promises.stet:
 The claims in app.stet cover every handler: a season is forgotten, and a new herd raised, only after
 a yes. Those in play.stet and planning.stet say that opening, editing or saving a plan never takes a
 beat, milks or calls the rain, that saving one never records or forgets a season, and that the main
-button doesn't start the ant while the plan is open. They all rely on Stet's experimental model of a
-page.
+button doesn't start the ant while the plan is open. Another says that taking back a lap writes
+nothing to the browser's storage. They all rely on Stet's experimental model of a page.
 
 ### Checked as it runs
 
@@ -166,6 +179,9 @@ page.
   compared with a timetable that's worked out separately.
 - That a plan is saved, comes back and is shared between tabs, and that the counts and the ant are
   where they were when it's closed.
+- That taking back a lap pauses the ant, works after a visit to another plant, counts once for a held
+  key, and does nothing under the plan or the help. Generated days with slips, rain, shown rounds and
+  plans in them are also compared with the same days played again without the laps taken back.
 - That the clock, keys and buttons make the right moves, and that each evening is saved.
 - That a tab catches up with the others, and that the page only ever adds to the save or forgets a
   season. No claim would stop a handler from replacing the whole save.
