@@ -86,8 +86,9 @@ The brief leaves these open, so they're this page's choices:
 
 ### Proved
 
-These hold for any herd and any order of presses. They're about the game's moves in season.stet,
-and say nothing of a move that panics.
+These hold for any herd and any order of presses. They're about the game's moves, such as a beat or
+a milking. That the keys make those moves, and that the screen shows them rightly, is only tested.
+Nor do they cover a move that stops with an error: see "Checked as it runs".
 
 The brief's three rules, in garden.stet:
 
@@ -95,9 +96,8 @@ The brief's three rules, in garden.stet:
 2. No beat, milking, rain, dusk, newcomer or lap that's taken back changes an aphid's filling time
    or her place.
 3. A newcomer is admitted only to a free place, and with a round for the enlarged herd. A player who
-   follows that round from dawn never spills a drop, however long the day lasts. The page rehearses
-   the round twice, and the proofs show that twice is enough, and that the game goes through the
-   same scenes as the rehearsal (promises.stet).
+   follows that round from dawn never spills a drop, however long the day lasts. The page verifies
+   a round by rehearsing it: it plays it through twice, unseen, which is proved to be enough.
 
 How the game is played, in scene.stet, season.stet, diary.stet and promises.stet:
 
@@ -117,10 +117,12 @@ Planning, in plan.stet, saved_plan.stet, season.stet and promises.stet:
 
 - A plan has one to six laps, and knots only at its herd's aphids. An edit changes just the knot or
   the lap that it names.
-- A plan is judged to hold exactly when an ant who follows it from dawn would never spill. Just such
-  a plan, for today's herd, can be walked. That starts the day over as the rain does, and isn't help.
+- A plan is judged to hold exactly when an ant who follows it from dawn would never spill.
+- A plan can be walked just when it holds and is for today's herd. Walking it starts the day over as
+  the rain does, and isn't help.
 - A player who milks at just a plan's gold knots has them all day, never spills a drop, and ends the
-  day after just the laps that were said to be left.
+  day after just the laps that were said to be left. That the day ends at all is checked each time,
+  before the knots are shown.
 - A saved plan is offered just when it's for this plant, seed and day, and it fits. Otherwise the
   plan is yesterday's round, or on a first day one empty lap.
 
@@ -128,13 +130,15 @@ Taking back a lap, in season.stet and promises.stet:
 
 - A lap can be taken back just when it's day, and the ant has left her nest since the day last
   started. That puts her on her nest, and drops just the lap that she's on, or else the one before.
-- However much of the lap was walked, the aphids, the stems, the earlier laps, the knots, the laps to
-  go and the collected count are then as they were when it began.
-- Whatever beats, milkings and takings back follow, they go just as they would if it had never been
-  walked, and end the day on the same beat with the same round. Only the counts of drops spilled and
-  made can differ.
-- No move lowers the spilled count, and each evening's days account for all of it.
-- It changes no finished day, nor the plan that's offered, nor whether the player has had help.
+- The aphids, the stems, the earlier laps, the knots, the laps to go and the collected count are then
+  as they were when the lap began.
+- From there, walking, milking and taking back more laps go just as if it had never been walked, and
+  the day ends on the same beat with the same round. Only the drops spilled and made can differ.
+- No move lowers the spilled count, and each evening records every drop that was spilled that day.
+- Taking back a lap changes no finished day, nor the plan, nor whether the player has had help.
+
+"As they were" and "as if it had never been walked" are proved at any point of the lap but one: just
+after a milking, before the next beat. There they're only tested, and only on a day's first lap.
 
 Saving, in progress.stet, season.stet and promises.stet:
 
@@ -144,15 +148,20 @@ Saving, in progress.stet, season.stet and promises.stet:
 - Each round in a save that's accepted keeps that day's herd from spilling, and lists only stops
   that the ant would make. If an ant walks such a round once, it takes the beats that are counted
   for it.
-- Saving one plant leaves the others' saves alone. It never swaps the herd of a good save, or loses
-  or changes one of its days. An evening that only adds to the save is always recorded.
-- Forgetting a season, to raise a new herd, drops no herd or day that the season doesn't have.
+- Saving one plant leaves the others' saves alone. If its own save is one that would be accepted,
+  saving never swaps its herd, or loses or changes one of its days. An evening that only adds to the
+  save is always recorded.
+- "Raise a new herd" never erases a newer herd or day that another tab has saved.
 
-The claims in app.stet cover every handler: a season is forgotten, and a new herd raised, only after
-a yes. Those in play.stet and planning.stet say that opening, editing or saving a plan never takes a
-beat, milks or calls the rain, that saving one never records or forgets a season, and that the main
-button doesn't start the ant while the plan is open. Another says that taking back a lap writes
-nothing to the browser's storage. They all rely on Stet's experimental model of a page.
+The page's controls, in app.stet, play.stet and planning.stet. These rely on Stet's experimental
+model of a page.
+
+- "Raise a new herd" erases a plant's days only after the player says yes. A save that's refused or
+  can't be read is replaced without asking: see "Limits".
+- Opening, editing or saving a plan never takes a beat, milks or calls the rain, and saving one never
+  saves or erases a day.
+- The main button doesn't start the ant while the plan is open.
+- Taking back a lap writes nothing to the browser's storage.
 
 ### Checked as it runs
 
@@ -175,6 +184,8 @@ nothing to the browser's storage. They all rely on Stet's experimental model of 
 - That a save from real play is always accepted, and reads back from its JSON. This is tried on
   generated seasons with mistakes in them. One test has several tabs open at once.
 - That knots are offered when they should be, and the count of laps to go, other than for a plan.
+  For a round that's read from the player's own laps, the count can be too high (REVIEWS.md).
+- That the evening says "with help" just when the player was shown a round that day.
 - A plan's longest waits, and who would spill first and on which lap. On generated plans, they're
   compared with a timetable that's worked out separately.
 - That a plan is saved, comes back and is shared between tabs, and that the counts and the ant are
