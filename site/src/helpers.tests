@@ -173,3 +173,11 @@ pub fn make_plan(tab: BrowserTab, wanted: Str) {
     }
   }
 }
+
+// The last morning on the thistle of seed 77, which has eight aphids, at the pace "Wait for me".
+pub fn open_largest_day() -> BrowserTab {
+  tab = open_saved(played(:thistle, 3, seed: 77))
+  tab.click("Morning: meet Wren")
+  tab.click("Wait for me")
+  tab
+}
