@@ -1,5 +1,5 @@
 // How the day's screen fits windows of each shape.
-import test_tabs { BoundingBox, BrowserTab, css, wait }
+import test_tabs { BoundingBox, BrowserTab, css, open_blank_tab, wait }
 import ./helpers { open_largest_day }
 
 with test_tabs
@@ -39,12 +39,49 @@ test "on a phone held sideways, the garden is large, and in view with Milk and P
   tab = open_largest_day()
   tab.press("space")
   wait(5s)
-  (width, height, least) =
-    each((667, 375, 281), (640, 360, 270), (568, 320, 240), (640, 400, 300), (844, 390, 292))
-  tab.resize(width, height)
-  expect garden_width(tab) >= F64(least)
-  expect tab.is_visible("Milk") and tab.is_visible("Pass") and is_play_in_view(tab, width, height)
-  expect has_room(tab)
+  sizes = [(667, 375, 281), (640, 360, 270), (568, 320, 240), (640, 400, 300), (844, 390, 292)]
+  for (width, height, least) in sizes {
+    tab.resize(width, height)
+    expect garden_width(tab) >= F64(least)
+    expect tab.is_visible("Milk") and tab.is_visible("Pass") and is_play_in_view(tab, width, height)
+    expect has_room(tab)
+  }
+}
+
+// A touch screen has larger text and buttons. The ant waits at Pip, or else there's no "Pass".
+fn open_day(has_touch_screen: Bool, is_patient: Bool) -> BrowserTab {
+  tab = open_blank_tab()
+  if has_touch_screen { tab.add_touch_screen() }
+  tab.visit("/")
+  tab.set_frame_rate(20)
+  if not is_patient { return tab }
+  for target in ["Thistle", "Wait for me"] { tab.click(target) }
+  tab.press("space")
+  wait(5s)
+  tab
+}
+
+test "on any phone, either way up, the garden is large, and in view with its buttons" {
+  set_time_limit(120s)
+  tab = open_day(each(false, true), each(false, true))
+  for long in 568..=844 by 46 {
+    for short in 320..=400 by 40 {
+      for (width, height) in [(long, short), (short, long)] {
+        tab.resize(width, height)
+        expect garden_width(tab) >= 0.75 * F64(short)
+        expect is_play_in_view(tab, width, height) and has_room(tab)
+      }
+    }
+  }
+}
+
+test "a choice at the foot of the panel brings the buttons back beside the garden" {
+  tab = open_largest_day()
+  tab.resize(568, 320)
+  for choice in ["Slow", "Wait for me", "Show me a round", "Call the rain"] {
+    tab.click(choice)
+    expect is_play_in_view(tab, 568, 320)
+  }
 }
 
 test "upright phones and desktop windows keep their large gardens" {
