@@ -23,6 +23,8 @@ been tried only in Chromium.
 - **A round is kept** when you walk the same one to six laps twice running, with no spill or sticky
   place, and they'd hold if you went on. Once your latest laps would do, gold knots mark their stops.
 - There are three plants, of four days each. Their last days take rounds of two, three and four laps.
+- On a phone, either way up, the whole garden is in view with the main button and any "Pass". Held
+  sideways, from 568 by 320 to 844 by 400, the garden is at least three quarters of the height across.
 
 The brief leaves these open, so they're this page's choices:
 
@@ -198,6 +200,7 @@ model of a page.
   season. No claim would stop a handler from replacing the whole save.
 - Everything that's drawn or said: the counts, the forecast, the knots, the loom, the plan and the
   cloth. Page tests read these back, and one plays a whole season.
+- That the day's screen fits a phone. It's measured at a range of sizes, with and without touch.
 
 No test listens to the sound, and no screen reader has been tried.
 

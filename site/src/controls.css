@@ -5,12 +5,13 @@
 /* It has a row to itself, so that the buttons that are pressed in a hurry keep their size. */
 .buttons .take-back { flex-basis: 100%; height: 2.5rem }
 
-.options { display: grid; grid-template-columns: 1fr 1fr; gap: 0.4rem 0.5rem }
-.options small { grid-column: span 2; text-align: center; font-size: 0.75rem }
-.segmented { grid-column: span 2; display: flex }
-.segmented button { flex: 1 1 auto }
+.options { display: flex; flex-wrap: wrap; gap: 0.4rem 0.5rem }
+.options > button { flex: 1 }
+.options small { width: 100%; text-align: center; font-size: 0.75rem }
+.segmented { display: flex; flex-wrap: wrap; width: 100% }
+.segmented button { flex: 1 1 auto; padding-inline: 0.25rem }
 
-/* On a phone, the buttons come straight after the picture. */
-@media (max-width: 52rem) and (orientation: portrait) {
+/* On a phone, either way up, the buttons come straight after the picture. */
+@media (max-width: 52rem), (orientation: landscape) and (max-height: 30rem) {
   .buttons { order: -2 }
 }
