@@ -1,5 +1,7 @@
 import test_tabs { BrowserTab, css, open_blank_tab, role, wait }
-import ./helpers { ant_position, open_game, wait_beats, walk_to }
+import ./helpers {
+  advice_shown, ant_position, knot_places, open_game, open_largest_day, wait_beats, walk_to,
+}
 import ./plant { Plant }
 
 with test_tabs
@@ -84,6 +86,74 @@ test "while the ant stands still, Space presses the button that has the focus" {
   tab.press("p")
   tab.press_in("Call the rain", "space")
   expect ant_position(tab) == 0.0 and tab.is_visible("Walk")
+}
+
+fn question(tab: BrowserTab) -> Text { tab.texts(css(".sr-only[role=status]")).join("") }
+
+test "while the ant waits, Tab and Space pass an aphid, and the knots stay" {
+  tab = open_largest_day()
+  tab.click("Show me a round")
+  for _ in 0..3 {
+    tab.press("space")
+    wait(5s)
+  }
+
+  expect question(tab).starts_with("Plum can wait")
+  for key in ["tab", "space"] { tab.press(key) }
+  wait(5s)
+  expect question(tab) == "Tansy can wait 63 beats. Milk or pass?" and knot_places(tab) == [8, 11]
+  expect advice_shown(tab).contains("for 8 more laps")
+}
+
+// The bean's first lap, with the ant waiting at Pip.
+fn open_waiting() -> BrowserTab {
+  tab = open_game()
+  tab.click("Wait for me")
+  tab.press("space")
+  wait(2s)
+  tab
+}
+
+fn hold(tab: BrowserTab, key: Str) {
+  tab.key_down(key)
+  for _ in 0..4 {
+    wait(500ms)
+    tab.key_repeat(key)
+  }
+
+  tab.key_up(key)
+}
+
+fn pips_count(tab: BrowserTab) -> Text { tab.texts(css(".dye-0 .beats-left")).join("") }
+
+test "while the ant waits, Space on Pause pauses her" {
+  tab = open_waiting()
+  tab.press_in("Pause", "space")
+  expect tab.is_visible("Paused") and pips_count(tab) == "13"
+}
+
+test "while the ant waits, Space opens the plan or the help, and milks nobody" {
+  tab = open_waiting()
+  button = each("Plan a round", "How to play")
+  tab.press_in(button, "space")
+  expect tab.is_visible(role(:dialog, button))
+  expect pips_count(tab) == "13" and tab.count(css(".weft .stop")) == 0
+}
+
+test "while the ant waits, Space that's held on Take back a lap leaves her on her nest" {
+  tab = open_waiting()
+  tab.focus("Take back a lap")
+  hold(tab, "space")
+  wait(2s)
+  expect ant_position(tab) == 0.0 and pips_count(tab) == "15"
+}
+
+test "while the ant waits, Space that's held on Milk milks once" {
+  tab = open_waiting()
+  tab.focus("Milk")
+  hold(tab, "space")
+  wait(2s)
+  expect question(tab) == "Moss can wait 26 beats. Milk or pass?"
 }
 
 // The screen after a key is pressed on one of the buttons of a paused game.
