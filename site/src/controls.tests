@@ -1,4 +1,4 @@
-import test_tabs { BrowserTab, css, open_blank_tab, role, wait }
+import test_tabs { BrowserTab, browser_only, css, open_blank_tab, role, wait }
 import ./helpers {
   advice_shown, ant_position, knot_places, open_game, open_largest_day, wait_beats, walk_to,
 }
@@ -156,27 +156,53 @@ test "while the ant waits, Space that's held on Milk milks once" {
   expect question(tab) == "Moss can wait 26 beats. Milk or pass?"
 }
 
-// The screen after a key is pressed on one of the buttons of a paused game.
-fn screen_after(button: Str, key: Str) -> Text {
-  tab = open_game()
-  tab.press("space")
-  wait_beats(5)
-  tab.press("p")
+// A game in which the ant stands still, because she's paused or because she waits to be told.
+fn open_still(is_paused: Bool) -> BrowserTab {
+  tab = open_waiting()
+  if is_paused { tab.press("p") }
+  tab
+}
+
+// The screen once the ant has come to rest, after a key is pressed on one of the buttons.
+fn screen_after(is_paused: Bool, button: Str, key: Str) -> Text {
+  tab = open_still(is_paused)
   tab.press_in(button, key)
+  wait(2s)
   screen = tab.screen()
   tab.close()
   screen
 }
 
 // The buttons are read from the page, so this covers any that's added later.
-test "Space does what Enter does on every button of a paused game" {
+test "while the ant stands still, Space does what Enter does on every button" {
   set_time_limit(120s)
-  tab = open_game()
+  is_paused = each(true, false)
+  tab = open_still(is_paused)
   buttons = button_labels(tab)
   expect buttons.size == tab.count(css("button:not(:disabled):not([role=tab])"))
+  tab.close()
   for button in buttons {
-    expect screen_after(button, "space") == screen_after(button, "enter")
+    expect screen_after(is_paused, button, "space") == screen_after(is_paused, button, "enter")
   }
+}
+
+test "with the focus on no button, Space milks for an ant who waits" {
+  tab = open_waiting()
+  tab.click(each(css(".advice"), css(".options small"), "Broad bean"))
+  tab.press("space")
+  wait(2s)
+  expect question(tab) == "Moss can wait 26 beats. Milk or pass?"
+}
+
+test "Space that's held while the ant comes to a stop doesn't go on to press a button" {
+  browser_only()
+  tab = open_game()
+  tab.click("Wait for me")
+  tab.press("space")
+  tab.focus(each("Pass", "Pause", "Call the rain"))
+  hold(tab, "space")
+  wait(2s)
+  expect question(tab) == "Pip can wait 13 beats. Milk or pass?"
 }
 
 // The screen writes each control as "[Label]" or "[Label, state]".
