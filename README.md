@@ -16,7 +16,10 @@ been tried only in Chromium.
 
 - **Tap the garden or press Space** to set the ant walking, and again beside an aphid to milk her.
   P pauses, and B takes back a lap. At the pace "Wait for me" timing doesn't matter: the ant waits at
-  each aphid, and N passes. While she stands still, Space presses any other button that has the focus.
+  each aphid, and N passes.
+- While she's paused or waits to be told, Space presses the button that has the focus, as Enter does.
+  On no button, it walks or milks. The plants' tabs aren't buttons, so Space sets out after you
+  choose one. A held key counts once.
 - A lap takes 12 beats, and each stop adds one. An aphid's count is the beats that she can still wait.
 - An overfull aphid flicks her five drops onto the place before her own, which costs the ant a beat
   on each of her next two crossings.
@@ -195,7 +198,8 @@ model of a page.
 - That taking back a lap pauses the ant, works after a visit to another plant, counts once for a held
   key, and does nothing under the plan or the help. Generated days with slips, rain, shown rounds and
   plans in them are also compared with the same days played again without the laps taken back.
-- That the clock, keys and buttons make the right moves, and that each evening is saved.
+- That the clock, keys and buttons make the right moves, and that each evening is saved. Space is
+  compared with Enter on each of the day's buttons, with the ant paused and with her waiting.
 - That a tab catches up with the others, and that the page only ever adds to the save or forgets a
   season. No claim would stop a handler from replacing the whole save.
 - Everything that's drawn or said: the counts, the forecast, the knots, the loom, the plan and the

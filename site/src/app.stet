@@ -4,7 +4,7 @@ import widgets/dialog
 import widgets/tabs
 import widgets/toasts
 import ./commands
-import ./controls { focus_main_button, leave_space_to_buttons }
+import ./controls { focus_main_button }
 import ./daytime { Daytime }
 import ./evening { Evening }
 import ./help { Help }
@@ -27,7 +27,7 @@ view Page() {
     <header>
       <h1>"The Aphid Round"</h1>
       <PlantTabs/>
-      <div class="tools" on.keydown={leave_space_to_buttons(event)}>
+      <div class="tools">
         <SoundButton/>
         <button
           class="ghost icon"
@@ -57,7 +57,7 @@ view Page() {
       />
     }
     <dialog.ConfirmDialog/>
-    <toasts.ToastList on.keydown={leave_space_to_buttons(event)}/>
+    <toasts.ToastList/>
   </main>
 }
 

@@ -14,7 +14,7 @@ pub const commands: List<Command<Move>> = [
 var listener = shortcuts.Listener()
 
 pub fn hear(event: KeyEvent) {
-  if play.season.is_evening { return }
+  if play.season.is_evening or is_for_a_button(event) { return }
   move = @listener.press(event, commands) else return
 
   // A key that's held down counts once, or it would milk the next aphid too.
@@ -25,4 +25,11 @@ pub fn hear(event: KeyEvent) {
     :pause => play.pause()
     :take_back => play.take_back_lap()
   }
+}
+
+// While the ant moves, Space milks wherever the focus is. While she stands still, it's left to any
+// button but the main one. A repeat isn't, or a key that was held as she stopped would count twice.
+fn is_for_a_button(event: KeyEvent) -> Bool {
+  if event.key != " " or event.repeat or play.is_moving { return false }
+  Window.find("button:not(#press):not([role=tab])", "").any(((_, has_focus)) => has_focus)
 }

@@ -48,7 +48,6 @@ pub view MainButtons() {
     <button
       class="take-back"
       disabled={not play.season.has_set_out()}
-      on.keydown={leave_space_to_buttons(event)}
       on.click={
         play.take_back_lap()
         focus_main_button()
@@ -60,7 +59,7 @@ pub view MainButtons() {
 }
 
 pub view PlanButton() {
-  <button on.keydown={leave_space_to_buttons(event)} on.click={play.open_plan()}>
+  <button on.click={play.open_plan()}>
     <Icon name={icons.grid_3x3}/>"Plan a round"
   </button>
 }
@@ -73,7 +72,7 @@ pub view Options() {
     focus_main_button()
   }
 
-  <div class="options" on.keydown={leave_space_to_buttons(event)}>
+  <div class="options">
     <div class="segmented" role="group" aria-label="Pace">
       for pace in Pace.all {
         <button
@@ -95,10 +94,4 @@ pub view Options() {
     </button>
     <small>"Either starts the day over on clean stems, and spills what the aphids hold."</small>
   </div>
-}
-
-// While the ant walks, Space milks wherever the focus is. At other times it presses a button.
-// This has to be given every key, since `on.keydown.space` doesn't hear the buttons inside it.
-pub fn leave_space_to_buttons(event: KeyEvent) {
-  if event.key == " " and not play.is_walking { event.stop_propagation() }
 }

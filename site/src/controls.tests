@@ -1,4 +1,4 @@
-import test_tabs { BrowserTab, browser_only, css, open_blank_tab, role, wait }
+import test_tabs { BrowserTab, css, open_blank_tab, role, wait }
 import ./helpers {
   advice_shown, ant_position, knot_places, open_game, open_largest_day, wait_beats, walk_to,
 }
@@ -195,13 +195,27 @@ test "with the focus on no button, Space milks for an ant who waits" {
 }
 
 test "Space that's held while the ant comes to a stop doesn't go on to press a button" {
-  browser_only()
   tab = open_game()
   tab.click("Wait for me")
   tab.press("space")
   tab.focus(each("Pass", "Pause", "Call the rain"))
   hold(tab, "space")
   wait(2s)
+  expect question(tab) == "Pip can wait 13 beats. Milk or pass?"
+}
+
+test "a key that's held on Pass passes one aphid, and milks nobody" {
+  tab = open_waiting()
+  tab.focus("Pass")
+  hold(tab, each("space", "enter"))
+  wait(2s)
+  expect question(tab) == "Moss can wait 27 beats. Milk or pass?"
+}
+
+test "Space sets the ant walking again after P has disabled the button that had the focus" {
+  tab = open_waiting()
+  tab.press_in("Pass", "p")
+  tab.press("space")
   expect question(tab) == "Pip can wait 13 beats. Milk or pass?"
 }
 

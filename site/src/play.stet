@@ -38,6 +38,7 @@ live must_ask =
   settings.pace == :patient and not @has_passed and @season.garden.scene.within_reach() is not none
 
 pub live is_waiting = @is_walking and @must_ask and @fraction >= halfway
+pub live is_moving = @is_walking and not @is_waiting
 
 live elapsed_here = F64(@season.garden.scene.ant.beats_here) + @fraction
 pub live pose = geometry.pose(@season.garden.scene.ant, @elapsed_here, @pressed_at)
