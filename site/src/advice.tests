@@ -1,0 +1,39 @@
+// The counts that the page gives a player during the day.
+import test_tabs { BrowserTab, css }
+import ./helpers { advice_shown, drop_counts, knot_places, open_saved, played, walk_lap, walk_to }
+
+// One of the bean's days, after these laps, with the ant still walking.
+fn open_after(day: Int, laps: [List<Int>]) -> BrowserTab {
+  tab = open_saved(played(:bean, day - 1))
+  if day > 1 { tab.click(css("footer .honey")) }
+  tab.press("space")
+  for stops in laps { walk_lap(tab, stops) }
+  tab
+}
+
+fn laps_in_garden(tab: BrowserTab) -> List<Text> { tab.texts(css(".hub .prompt")) }
+
+test "the laps to go count a shorter round that the knots will lead to" with test_tabs {
+  tab = open_after(2, [[2, 4, 6], [2], [2, 4]])
+  expect laps_in_garden(tab) == ["2 laps to go"] and advice_shown(tab).contains("for 2 more laps")
+  expect knot_places(tab) == [2, 4, 6]
+  walk_lap(tab, [2, 4, 6])
+  expect laps_in_garden(tab) == ["1 lap to go"] and knot_places(tab) == [2, 4, 6]
+  walk_lap(tab, [2, 4, 6])
+  expect tab.texts(css(".laps li")) == ["Lap 1 Pip, Moss, Fern 15 beats"]
+  expect drop_counts(tab) == ["47", "0", "0", "47"]
+}
+
+test "the laps to go are right after six laps, and again once a lap is taken back" with test_tabs {
+  tab = open_after(2, [[2, 4, 6], [2], [2, 4], [2, 6], [2, 4], [2]])
+  expect laps_in_garden(tab) == ["2 laps to go"]
+  walk_lap(tab, knot_places(tab))
+  expect laps_in_garden(tab) == ["1 lap to go"]
+  walk_to(tab, 1)
+  for _ in 0..2 { tab.press("b") }
+  expect advice_shown(tab).contains("for 2 more laps")
+  tab.press("space")
+  expect tab.is_visible("Lap 7") and laps_in_garden(tab) == ["2 laps to go"]
+  for _ in 0..2 { walk_lap(tab, knot_places(tab)) }
+  expect tab.is_visible("A round you can keep") and drop_counts(tab) == ["69", "0", "0", "69"]
+}
