@@ -153,6 +153,34 @@ proof fn a_stop_comes_in_its_turn(stops: [Place], place: Place) {
   if stops.size > 0 { a_stop_comes_in_its_turn(stops[..stops.size - 1], place) }
 }
 
+// Knots that are read from the player's own laps appear as a lap ends, so this takes one beat. If
+// it brings such knots, a player who milks at just those ends the day after just the laps that she
+// was told. This returns the number of the lap that was to be her last, and the evening.
+pub fn follow_own_knots(take season: Season) -> (Int, Season)? {
+  claim if result is some((last_lap, evening)) {
+    evening.is_evening and evening.laps.size == last_lap
+  }
+
+  _ = season.tick()
+  if not season.garden.scene.is_at_nest() or season.route is not none { return none }
+  last_lap = season.laps.size + (try season.guide()).laps_to_go
+  while season.laps.size < last_lap and not season.is_evening {
+    season = follow_knots_for_a_lap(season)
+  }
+
+  (last_lap, season)
+}
+
+fn follow_knots_for_a_lap(start: Season) -> Season {
+  var season = copy start
+  loop {
+    place = season.garden.scene.ant.place
+    if season.guide() is some(guide) and guide.stops.has(place) { _ = season.milk() }
+    _ = season.tick()
+    if season.garden.scene.is_at_nest() { return season }
+  }
+}
+
 // Whenever the player presses, the ant comes round to her nest again, and the beats that the loom
 // shows for that lap are the beats that it took.
 pub fn time_a_lap(take season: Season, presses: [Bool; 36]) -> (Int, Lap)? {

@@ -26,6 +26,16 @@ test "following a plan's knots ends the day, early if it has a shorter round ins
   expect follow_plan(dawn, plan) is some((3, evening)) and evening.days.size == 1
 }
 
+test "following the knots of a first lap ends the day on the second" {
+  var season = played(:bean, 0)
+  while season.garden.scene.ant.place < 11 {
+    _ = season.milk()
+    _ = season.tick()
+  }
+
+  expect follow_own_knots(season) is some((2, evening)) and evening.days.size == 1
+}
+
 test "after a lap that's taken back, the day ends on the beat that it would have ended on" {
   dawn = played(:bean, 0)
   second_lap = walk_and_take_back(dawn, [false; 36]).0

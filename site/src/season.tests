@@ -297,3 +297,71 @@ fn start_over(edit season: Season, restart: Restart) {
     :walk_plan => expect season.walk_plan(plan_of(season, season.garden.known_round.laps))
   }
 }
+
+// If there are knots, this milks at just those until the evening. They have to last that long, and
+// the laps to go have to be right on every beat.
+fn is_count_right(take season: Season) -> Bool {
+  last_lap = season.laps.size + (season.guide()?.laps_to_go else return true)
+  while not season.is_evening {
+    guide = season.guide() else return false
+    if guide.laps_to_go < 1 or season.laps.size + guide.laps_to_go != last_lap { return false }
+    take_beat(edit season, guide.stops.has(season.garden.scene.ant.place))
+  }
+
+  season.laps.size == last_lap
+}
+
+// Checks each way to go on for some laps with no spill, and returns how many of them have knots.
+fn check_openings(season: Season, laps: Int) -> Int {
+  if season.is_evening or season.garden.tally.spilled > 0 { return 0 }
+  expect is_count_right(season)
+  var with_knots = if season.guide() is none { 0 } else { 1 }
+  if laps == 0 { return with_knots }
+  choices: List<List<Place>> = [[2], [2, 4], [2, 6], [2, 4, 6]]
+  for stops in choices {
+    var next = copy season
+    walk_lap(edit next, stops)
+    with_knots += check_openings(next, laps - 1)
+  }
+
+  with_knots
+}
+
+test "the laps to go are right after every opening of up to seven laps on the bean's second day" {
+  set_time_limit(120s)
+  var season = played(:bean, 1)
+  season.start_next_day()
+  expect check_openings(season, 7) > 1000
+}
+
+test "wherever the knots came from, following them takes just the laps that are said to be left" (
+  plant: Plant,
+  seed: u32,
+  days: DaysDone,
+  opening: [u8; 6],
+  moves: [Move; 12],
+) {
+  set_time_limit(120s)
+  var season = played(plant, days, seed: seed)
+  season.start_next_day()
+
+  // Each of these laps is the known round's, but may add or leave out a stop after Pip's.
+  for choice in opening {
+    others = everyone(season)[1..]
+    changed = others.get(Int(choice) % (others.size + 1))
+    known = season.garden.known_round.stops(season.laps.size)
+    walk_lap(edit season, everyone(season).filter(place => known.has(place) != (place == changed)))
+    expect is_count_right(season)
+  }
+
+  for move in moves {
+    match move {
+      :follow(beats) => for _ in 0..beats % 32 { take_beat(edit season, is_asked(season)) }
+      :slip => take_beat(edit season, not is_asked(season))
+      :take_back => _ = season.take_back_lap()
+      :start_over(restart) => if not season.is_evening { start_over(edit season, restart) }
+    }
+
+    expect is_count_right(season)
+  }
+}
