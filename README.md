@@ -25,6 +25,8 @@ been tried only in Chromium.
   on each of her next two crossings.
 - **A round is kept** when you walk the same one to six laps twice running, with no spill or sticky
   place, and they'd hold if you went on. Once your latest laps would do, gold knots mark their stops.
+- The laps to go are those for which the knots really have to be followed, wherever they came from.
+  They count to the day's true end, which comes early if the knots lead into a shorter round.
 - There are three plants, of four days each. Their last days take rounds of two, three and four laps.
 - On a phone, either way up, the whole garden is in view with the main button and any "Pass". Held
   sideways, from 568 by 320 to 844 by 400, the garden is at least three quarters of the height across.
@@ -57,7 +59,6 @@ The brief leaves these open, so they're this page's choices:
 - **"Walk this plan"** is for a plan that holds. It starts the day over as the rain does, and gold
   knots mark the stops for as long as you follow them. Later edits don't move them. The rain takes
   them away, and a plan and a shown round replace each other. A plan isn't help.
-- The laps to go count to the day's true end, which comes early if a shorter round is inside the plan.
 - Only edits change a plan, and each is saved at once. It belongs to one day of one herd. Tabs on
   that day share it, and the latest edit wins. A tab that's behind catches up, and its edit is dropped.
 - A saved plan that's damaged or doesn't fit is dropped, and costs no finished day or other plan.
@@ -114,6 +115,8 @@ How the game is played, in scene.stet, season.stet, diary.stet and promises.stet
 - While a round's knots are on offer, nothing spills unless the player fails to milk at one. That
   goes for a round that she was shown, a plan that she's walking, and a round that was read from her
   own laps. A stop anywhere else takes the knots away.
+- When a lap ends with knots that were read from her own laps, a player who milks at just those ends
+  the day after just the laps that were said to be left.
 - A day ends just when the latest laps are a round of one to six laps twice over, all clean, and
   that round passes its rehearsal. Such a round would never spill if she went on following it.
 - Rain and "Show me a round" go back to dawn with the same herd. A morning adds just one aphid.
@@ -175,6 +178,9 @@ model of a page.
 - A plan that fails its rehearsal is played on until someone spills, and a plan that's to be walked
   is first played out to its evening. If either didn't happen in time, the page would report an
   error, and give no verdict or knots. That they always do is only tested.
+- Knots that are read from the player's laps are followed ahead to the evening, to count the laps to
+  go. If they ran out on the way, the page would report an error. That they always lead to an
+  evening is only tested.
 - Each reload rehearses the saved rounds, and compares the seed's herd with the saved one.
 
 ### Only tested
@@ -188,8 +194,9 @@ model of a page.
   worked out separately, and the search is compared with trying every round of one or two laps.
 - That a save from real play is always accepted, and reads back from its JSON. This is tried on
   generated seasons with mistakes in them. One test has several tabs open at once.
-- That knots are offered when they should be, and the count of laps to go, other than for a plan.
-  For a round that's read from the player's own laps, the count can be too high (REVIEWS.md).
+- That knots are offered when they should be, and the count of laps to go for a shown round. On
+  generated days with slips and laps taken back, knots of all three kinds are followed to the
+  evening, and the count is checked on every beat.
 - That the evening says "with help" just when the player was shown a round that day.
 - A plan's longest waits, and who would spill first and on which lap. On generated plans, they're
   compared with a timetable that's worked out separately.

@@ -1,6 +1,6 @@
 // What the ant has done today, lap by lap, and the round that can be read from it.
 import ./aphid { Place, place_count }
-import ./round { Round, can_keep, never_spills }
+import ./round { Rehearsal, Round, can_keep, lists_real_stops, never_spills }
 import ./scene { Scene }
 
 // The longest routine that the page looks for.
@@ -17,11 +17,38 @@ pub fn Lap.is_clean(self) -> Bool {
   @spills.is_empty() and @wades == 0
 }
 
-// A round that would hold, starting with the next lap. It's kept once `laps_to_go` more laps have
-// followed it, because the player has then walked it twice running.
+// A round that would hold, starting with the next lap, and the laps to go until one is kept.
 pub data Draft { round: Round, laps_to_go: Int }
 
-// Of the rounds in the latest laps, the one that's nearest to being kept.
+// The best draft, with its laps counted to the day's true end. Each lap's knots come from the draft
+// that's best by then, which may be a shorter round, so they're followed ahead to see.
+pub fn offered_draft(laps: [Lap], scene: Scene) -> Draft? {
+  // It changes neither which round is offered, nor when the day ends.
+  claim if best_draft(laps, scene) is some(best) {
+    result is some(draft)
+      and draft.round == best.round
+      and draft.laps_to_go >= 0
+      and (draft.laps_to_go == 0) == (best.laps_to_go == 0)
+  } else {
+    result is none
+  }
+
+  // A lap that follows it leaves just one fewer to go.
+  claim if result is some(draft) and draft.laps_to_go > 0 {
+    lap = Lap { stops: draft.round.stops(0) }
+    home = Rehearsal { scene }.later(draft.round, lap.beats()).scene
+    offered_draft(laps + [lap], home) is some(next) and next.laps_to_go == draft.laps_to_go - 1
+  }
+
+  draft = try best_draft(laps, scene)
+  if draft.laps_to_go == 0 { return draft }
+  lap = Lap { stops: draft.round.stops(0) }
+  home = Rehearsal { scene }.later(draft.round, lap.beats()).scene
+  next = offered_draft(laps + [lap], home) else panic("a round that holds still does a lap later")
+  Draft { ..draft, laps_to_go: 1 + next.laps_to_go }
+}
+
+// Of the rounds in the latest laps, the one that's nearest to having been walked twice running.
 pub fn best_draft(laps: [Lap], scene: Scene) -> Draft? {
   claim if result is some(draft) {
     is_sound(draft, laps, scene) and 0 <= draft.laps_to_go and draft.round.laps.size <= 6
@@ -51,6 +78,7 @@ pub fn best_draft(laps: [Lap], scene: Scene) -> Draft? {
 spec fn is_sound(draft: Draft, laps: [Lap], scene: Scene) -> Bool {
   length = draft.round.laps.size
   never_spills(scene, draft.round)
+    and lists_real_stops(draft.round, scene.aphids)
     and 1 <= length <= laps.size
     and laps[laps.size - 1].is_clean()
     and (draft.laps_to_go != 0

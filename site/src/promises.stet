@@ -1,7 +1,7 @@
 // What the page promises a player, stated of the very moves that its handlers make. Nothing here
 // runs in the page. Each function plays a game, and its claims say how that game has to go.
 import ./aphid { Aphid, Place }
-import ./diary { Lap }
+import ./diary { Draft, Lap, offered_draft }
 import ./plan { Plan }
 import ./progress { Progress }
 import ./round { Rehearsal, Round, after, is_dry_after, lists_real_stops, never_spills }
@@ -165,20 +165,93 @@ pub fn follow_own_knots(take season: Season) -> (Int, Season)? {
   if not season.garden.scene.is_at_nest() or season.route is not none { return none }
   last_lap = season.laps.size + (try season.guide()).laps_to_go
   while season.laps.size < last_lap and not season.is_evening {
+    invariant season.laps.size + laps_offered(season) == last_lap
+    invariant season.is_evening or is_offered_a_lap(season)
+
     season = follow_knots_for_a_lap(season)
   }
 
   (last_lap, season)
 }
 
+spec fn laps_offered(season: Season) -> Int { season.draft?.laps_to_go else 0 }
+
+// The ant is on her nest, with knots that were read from her own laps.
+spec fn is_offered_a_lap(season: Season) -> Bool {
+  season.garden.scene.is_at_nest()
+    and season.route is none
+    and season.draft == offered_draft(season.laps, season.garden.scene)
+    and laps_offered(season) > 0
+}
+
+// One lap of that day, which goes just as it did when the laps were counted.
 fn follow_knots_for_a_lap(start: Season) -> Season {
+  proved require is_offered_a_lap(start)
+  claim result.laps.size == start.laps.size + 1 and laps_offered(result) == laps_offered(start) - 1
+  claim result.is_evening or is_offered_a_lap(result)
+
+  draft = start.draft else panic("knots are on offer")
+  spec counted = Rehearsal { scene: start.garden.scene }
   var season = copy start
   loop {
-    place = season.garden.scene.ant.place
-    if season.guide() is some(guide) and guide.stops.has(place) { _ = season.milk() }
-    _ = season.tick()
+    invariant is_on_draft(season, draft) and season.laps == start.laps
+    invariant after(counted, draft.round, beats_into_lap(season))
+      == Rehearsal { scene: season.garden.scene }
+
+    season = follow_draft(season, draft)
     if season.garden.scene.is_at_nest() { return season }
   }
+}
+
+// One beat of that lap. The ant keeps in step with the rehearsal, and her lap is recorded as clean.
+fn follow_draft(before: Season, draft: Draft) -> Season {
+  proved require is_on_draft(before, draft)
+  spec stops = draft.round.stops(0)
+  spec next = Rehearsal { scene: before.garden.scene }.next(draft.round)
+  spec is_home = next.scene.is_at_nest()
+  claim before.guide() == Guide { stops, laps_to_go: draft.laps_to_go }
+  claim result.garden.scene.is_at_nest() == is_home and result.route is none
+  claim beats_into_lap(before) + 1
+    == if is_home { Lap { stops }.beats() } else { beats_into_lap(result) }
+  claim if not is_home { is_on_draft(result, draft) and result.laps == before.laps }
+  claim if not is_home { next == Rehearsal { scene: result.garden.scene } }
+  claim if is_home { result.laps == before.laps + [Lap { stops }] }
+  claim if is_home {
+    offered = offered_draft(result.laps, next.scene)
+    if offered?.laps_to_go == 0 {
+      result.is_evening
+    } else {
+      result.garden.scene == next.scene and result.draft == offered
+    }
+  }
+
+  var season = copy before
+  place = season.garden.scene.ant.place
+  if season.guide() is some(guide) and guide.stops.has(place) { _ = season.milk() }
+
+  proof a_stop_comes_in_its_turn(stops, place)
+  prove season.garden.scene.ant.place == place
+  prove if stops.has(place) { season.garden.scene.ant.has_milked }
+  prove season.lap.stops == stops.filter(stop => stop <= place)
+  prove is_on_draft(season, draft)
+  prove season.guide() is some(guide) and guide.stops == stops
+  prove if place == 11 { season.lap.stops == stops }
+  prove season.garden.scene.is_clean()
+  prove next.scene == season.garden.scene.ticked()
+  _ = season.tick()
+  season
+}
+
+// So far this lap is clean, and the ant has made the draft's stops and no others.
+spec fn is_on_draft(season: Season, draft: Draft) -> Bool {
+  ant = season.garden.scene.ant
+  stops = draft.round.stops(0)
+  season.route is none
+    and season.draft == draft
+    and lists_real_stops(draft.round, season.garden.scene.herd())
+    and season.lap.is_clean()
+    and season.lap.stops
+      == stops.filter(stop => stop < ant.place or (stop == ant.place and ant.has_milked))
 }
 
 // Whenever the player presses, the ant comes round to her nest again, and the beats that the loom

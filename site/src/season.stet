@@ -4,7 +4,7 @@ import ./aphid { Aphid, Place, capacity }
 import ./course {
   a_beat_keeps_course, has_kept_to, is_on_course, is_record_of, milking_keeps_course,
 }
-import ./diary { Draft, Lap, best_draft, most_laps }
+import ./diary { Draft, Lap, best_draft, most_laps, offered_draft }
 import ./garden { Garden }
 import ./plan { Plan }
 import ./plant { Plant }
@@ -39,7 +39,7 @@ pub type Season {
   // The laps since dawn or the last rain, and the one that the ant is on.
   pub readonly laps: List<Lap> = [],
   pub readonly lap: Lap = Lap {},
-  draft: Draft? = none,
+  pub readonly draft: Draft? = none,
   // Whether the player asked to see a round today.
   was_shown: Bool = false,
   // The round that she was shown or the plan that she's walking, until a lap differs from it.
@@ -245,6 +245,11 @@ pub fn Season.tick(edit self) -> List<Place> {
     @route == if has_strayed { none } else { some(route) }
   }
 
+  // A round is read from the player's laps as each one ends.
+  claim if not @is_evening {
+    @draft == if next.is_at_nest() { offered_draft(@laps, next) } else { old @draft }
+  }
+
   // While the knots are shown, nothing spills unless the ant is at one and hasn't milked.
   claim if old @guide() is some(guide) {
     ant = old @garden.scene.ant
@@ -274,7 +279,7 @@ pub fn Season.tick(edit self) -> List<Place> {
 
   if @route is some(route) and @lap.stops != route.round.stops(@laps.size) { @route = none }
   @laps.push(replace(edit @lap, Lap {}))
-  @draft = best_draft(@laps, @garden.scene)
+  @draft = offered_draft(@laps, @garden.scene)
   if @draft is some(draft) and draft.laps_to_go == 0 { @finish_day(draft.round) }
   spills
 }
