@@ -1,6 +1,8 @@
 // The counts that the page gives a player during the day.
 import test_tabs { BrowserTab, css }
-import ./helpers { advice_shown, drop_counts, knot_places, open_saved, played, walk_lap, walk_to }
+import ./helpers {
+  advice_shown, drop_counts, knot_places, open_saved, played, walk_as_far_as, walk_lap, walk_to,
+}
 
 // One of the bean's days, after these laps, with the ant still walking.
 fn open_after(day: Int, laps: [List<Int>]) -> BrowserTab {
@@ -36,4 +38,23 @@ test "the laps to go are right after six laps, and again once a lap is taken bac
   expect tab.is_visible("Lap 7") and laps_in_garden(tab) == ["2 laps to go"]
   for _ in 0..2 { walk_lap(tab, knot_places(tab)) }
   expect tab.is_visible("A round you can keep") and drop_counts(tab) == ["69", "0", "0", "69"]
+}
+
+test "the advice after a spill counts down, and back up when the lap is taken back" with test_tabs {
+  two_left = "Moss spilled. The sticky place costs a beat on each of the next two crossings."
+  tab = open_after(1, [[2], [2], [2]])
+  walk_to(tab, 1)
+  expect advice_shown(tab) == two_left
+  walk_as_far_as(tab, 7, [2, 4])
+  expect advice_shown(tab) == "Moss spilled. The sticky place costs a beat on the next crossing."
+  tab.click("Take back a lap")
+  expect advice_shown(tab) == two_left
+}
+
+test "after a spill ahead of the ant, the advice comes to say that it's clean" with test_tabs {
+  tab = open_after(3, [[2], [2, 4], [2, 6]])
+  walk_to(tab, 1)
+  expect advice_shown(tab) == "Plum spilled. The sticky place costs a beat on the next crossing."
+  walk_as_far_as(tab, 11, [2, 4])
+  expect advice_shown(tab) == "Plum spilled. The sticky place is clean again."
 }

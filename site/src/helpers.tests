@@ -100,15 +100,20 @@ pub fn knot_places(tab: BrowserTab) -> List<Int> {
 
 pub fn advice_shown(tab: BrowserTab) -> Text { tab.texts(css(".advice")).join("") }
 
-// Walks a lap from the nest to its last place, and presses Space at each of the stops.
-pub fn walk_lap(tab: BrowserTab, stops: [Int]) {
+// Walks part of a lap, with these stops.
+pub fn walk_as_far_as(tab: BrowserTab, end: Int, stops: [Int]) {
   for place in stops {
     walk_to(tab, place)
     tab.press("space")
     wait(beat / 2)
   }
 
-  walk_to(tab, 11)
+  walk_to(tab, end)
+}
+
+// Walks a lap from the nest to its last place, and presses Space at each of the stops.
+pub fn walk_lap(tab: BrowserTab, stops: [Int]) {
+  walk_as_far_as(tab, 11, stops)
 
   // The lap ends on the next beat, or on the one after if she's still milking.
   wait(if stops.has(11) { beat * 5 / 4 } else { beat * 3 / 4 })

@@ -2,24 +2,13 @@
 import test_tabs { BrowserTab, css, wait }
 import ./settings { Pace }
 import ./helpers {
-  advice_shown, ant_position, beat, drop_counts, follow_knots, is_over, knot_places, make_plan,
-  open_game, open_plan, open_saved, open_saved_text, plan_shown, played, summary, walk_lap, walk_to,
+  advice_shown, ant_position, drop_counts, follow_knots, is_over, knot_places, make_plan,
+  open_game, open_plan, open_saved, open_saved_text, plan_shown, played, summary, walk_as_far_as, walk_lap, walk_to,
 }
 
 with test_tabs
 
 const button = "Take back a lap"
-
-// Walks part of a lap, with these stops.
-fn walk_as_far_as(tab: BrowserTab, end: Int, stops: [Int]) {
-  for place in stops {
-    walk_to(tab, place)
-    tab.press("space")
-    wait(beat / 2)
-  }
-
-  walk_to(tab, end)
-}
 
 fn beats_left(tab: BrowserTab) -> List<Text> { tab.texts(css(".beats-left")) }
 
