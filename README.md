@@ -22,7 +22,7 @@ been tried only in Chromium.
   choose one. A held key counts once.
 - A lap takes 12 beats, and each stop adds one. An aphid's count is the beats that she can still wait.
 - An overfull aphid flicks her five drops onto the place before her own, which costs the ant a beat
-  on each of her next two crossings.
+  on each of her next two crossings. The advice about a spill counts those down.
 - **A round is kept** when you walk the same one to six laps twice running, with no spill or sticky
   place, and they'd hold if you went on. Once your latest laps would do, gold knots mark their stops.
 - The laps to go are those for which the knots really have to be followed, wherever they came from.
@@ -211,6 +211,8 @@ model of a page.
   season. No claim would stop a handler from replacing the whole save.
 - Everything that's drawn or said: the counts, the forecast, the knots, the loom, the plan and the
   cloth. Page tests read these back, and one plays a whole season.
+- That the advice names the sticky crossings that are left. On generated days, they're also counted
+  from the ant's steps.
 - That the day's screen fits a phone. It's measured at a range of sizes, with and without touch.
 
 No test listens to the sound, and no screen reader has been tried.

@@ -52,10 +52,14 @@ pub fn advice(season: Season) -> Advice {
   }
 
   if latest_to_spill(season) is some(index) {
-    return Advice {
-      tone: :worried,
-      text: "{name(index)} spilled. The sticky place costs a beat on each of the next two crossings.",
+    scene = season.garden.scene
+    state = match scene.stickiness[scene.aphids[index].splash_place()] {
+      0 => "is clean again"
+      1 => "costs a beat on the next crossing"
+      else => "costs a beat on each of the next two crossings"
     }
+
+    return Advice { tone: :worried, text: "{name(index)} spilled. The sticky place {state}." }
   }
 
   Advice { tone: :plain, text: arithmetic(season) }

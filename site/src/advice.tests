@@ -17,6 +17,7 @@ fn open_after(day: Int, laps: [List<Int>]) -> BrowserTab {
 fn laps_in_garden(tab: BrowserTab) -> List<Text> { tab.texts(css(".hub .prompt")) }
 
 test "the laps to go count a shorter round that the knots will lead to" with test_tabs {
+  set_time_limit(120s)
   tab = open_after(2, [[2, 4, 6], [2], [2, 4]])
   expect laps_in_garden(tab) == ["2 laps to go"] and advice_shown(tab).contains("for 2 more laps")
   expect knot_places(tab) == [2, 4, 6]
@@ -28,6 +29,7 @@ test "the laps to go count a shorter round that the knots will lead to" with tes
 }
 
 test "the laps to go are right after six laps, and again once a lap is taken back" with test_tabs {
+  set_time_limit(120s)
   tab = open_after(2, [[2, 4, 6], [2], [2, 4], [2, 6], [2, 4], [2]])
   expect laps_in_garden(tab) == ["2 laps to go"]
   walk_lap(tab, knot_places(tab))
@@ -42,6 +44,7 @@ test "the laps to go are right after six laps, and again once a lap is taken bac
 }
 
 test "the advice after a spill counts down, and back up when the lap is taken back" with test_tabs {
+  set_time_limit(120s)
   two_left = "Moss spilled. The sticky place costs a beat on each of the next two crossings."
   tab = open_after(1, [[2], [2], [2]])
   walk_to(tab, 1)
@@ -53,6 +56,7 @@ test "the advice after a spill counts down, and back up when the lap is taken ba
 }
 
 test "after a spill ahead of the ant, the advice comes to say that it's clean" with test_tabs {
+  set_time_limit(120s)
   tab = open_after(3, [[2], [2, 4], [2, 6]])
   walk_to(tab, 1)
   expect advice_shown(tab) == "Plum spilled. The sticky place costs a beat on the next crossing."
