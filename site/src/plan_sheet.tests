@@ -103,6 +103,19 @@ test "eight aphids and six laps fit a phone, with room for a finger at each cros
   expect crossings.size == 48 and crossings.all(box => box.width >= 32.0 and box.height >= 32.0)
 }
 
+test "on a narrow phone, six laps' headings each keep to their own column" {
+  set_time_limit(120s)
+  tab = open_largest_plan()
+  make_plan(tab, "Pip / Pip / Pip / Pip / Pip / Pip")
+  for (width, height) in [(320, 568), (360, 640)] {
+    tab.resize(width, height)
+    expect tab.texts(css("thead th"))[1..7]
+      == ["Lap 1", "Lap 2", "Lap 3", "Lap 4", "Lap 5", "Lap 6"]
+    expect not tab.overflows_horizontally(css("thead th"))
+    expect not tab.overflows_horizontally(css("html, dialog, table"))
+  }
+}
+
 test "the arrows go between crossings in walking order, and stop at the edges" {
   tab = open_plan(4)
   for key in ["tab", "up", "left", "down", "down", "down", "right", "right", "space"] {
