@@ -61,9 +61,9 @@ view Crossings(plan: Plan) {
   <table aria-label="The plan">
     <thead>
       <tr>
-        <th scope="col" class="who">"Aphid"</th>
-        for lap in 0..plan.round.laps.size { <th scope="col">"Lap {lap + 1}"</th> }
-        <th scope="col" class="wait">"Longest wait"</th>
+        <th scope="col" class="who"><span>"Aphid"</span></th>
+        for lap in 0..plan.round.laps.size { <th scope="col"><span>"Lap {lap + 1}"</span></th> }
+        <th scope="col" class="wait"><span>"Longest wait"</span></th>
       </tr>
     </thead>
     <tbody>

@@ -1,4 +1,4 @@
-import test_tabs { BrowserTab, css, wait }
+import test_tabs { BrowserTab, css, open_blank_tab, wait }
 import ./aphid { Aphid }
 import ./round { Round }
 import ./helpers {
@@ -113,6 +113,29 @@ test "on a narrow phone, six laps' headings each keep to their own column" {
       == ["Lap 1", "Lap 2", "Lap 3", "Lap 4", "Lap 5", "Lap 6"]
     expect not tab.overflows_horizontally(css("thead th"))
     expect not tab.overflows_horizontally(css("html, dialog, table"))
+  }
+}
+
+test "on any phone, with any number of laps, each heading stands clear over its own column" {
+  set_time_limit(120s)
+  tab = open_blank_tab()
+  if each(false, true) { tab.add_touch_screen() }
+  tab.visit("/")
+  tab.click("Plan a round")
+  for laps in 1..=6 {
+    if laps > 1 { tab.click("Add a lap") }
+    for width in [320, 344, 360, 375, 384, 385, 390, 412, 568] {
+      tab.resize(width, 568)
+      headings = tab.bounding_boxes(css("thead span"))
+      columns = tab.bounding_boxes(css("tbody tr:first-child > *"))
+      expect headings.size == laps + 2
+        and not tab.overflows_horizontally(css("html, dialog, table"))
+      for i, heading in headings {
+        right = heading.x + heading.width
+        expect columns[i].x <= heading.x and right <= columns[i].x + columns[i].width
+        if headings.get(i + 1) is some(next) { expect next.x - right >= 4.0 }
+      }
+    }
   }
 }
 
