@@ -213,7 +213,8 @@ model of a page.
   cloth. Page tests read these back, and one plays a whole season.
 - That the advice names the sticky crossings that are left. On generated days, they're also counted
   from the ant's steps.
-- That the day's screen fits a phone. It's measured at a range of sizes, with and without touch.
+- That the day's screen and the plan's headings fit a phone. They're measured at a range of sizes,
+  with and without touch.
 
 No test listens to the sound, and no screen reader has been tried.
 

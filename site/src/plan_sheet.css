@@ -43,3 +43,9 @@ footer .honey { padding: 0 1rem }
 @media (max-width: 40rem) {
   .plan { padding-inline: 0.4rem }
 }
+
+@media (max-width: 24rem) {
+  /* Six laps leave no room for "Lap 6" on one line. It always takes two, so adding a lap moves no row. */
+  thead span { display: inline-block; width: min-content; line-height: 1.15; vertical-align: bottom; white-space: normal }
+  .lap-buttons button { padding-inline: 0.4rem; font-size: 0.875rem }
+}
