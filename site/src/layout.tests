@@ -82,6 +82,10 @@ test "a choice at the foot of the panel brings the buttons back beside the garde
     tab.click(choice)
     expect is_play_in_view(tab, 568, 320)
   }
+
+  tab.scroll_by(css(".advice"), 0.0, 200.0)
+  for target in ["Plan a round", "Close"] { tab.click(target) }
+  expect is_play_in_view(tab, 568, 320)
 }
 
 test "upright phones and desktop windows keep their large gardens" {
