@@ -48,6 +48,8 @@ pub proof fn milking_keeps_course(scene: Scene, made: [Place], round: Round, lap
     // The rehearsal would have milked here too, so a beat later the two are the same.
     prove milked.milked() == milked
     stays_dry_a_beat_later(before, before.next(round), round)
+
+    // What holds from that beat on therefore holds from the milking.
     stays_dry_a_beat_later(Rehearsal { scene: milked, lap }, before.next(round), round)
   }
 }

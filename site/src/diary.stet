@@ -61,6 +61,7 @@ pub fn best_draft(laps: [Lap], scene: Scene) -> Draft? {
 
   var best: Draft? = none
   for length in 1..min(most_laps, laps.size) + 1 {
+    // Once a round that has been kept is found, no longer one takes its place.
     invariant every shorter in 1..length {
       if has_been_kept(laps, shorter, scene) { best is some(draft) and draft.laps_to_go == 0 }
     }

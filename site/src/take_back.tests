@@ -2,8 +2,9 @@
 import test_tabs { BrowserTab, css, wait }
 import ./settings { Pace }
 import ./helpers {
-  advice_shown, ant_position, drop_counts, follow_knots, is_over, knot_places, make_plan,
-  open_game, open_plan, open_saved, open_saved_text, plan_shown, played, summary, walk_as_far_as, walk_lap, walk_to,
+  advice_shown, ant_position, drop_counts, follow_knots, is_over, knot_places, make_plan, open_game,
+  open_plan, open_saved, open_saved_text, plan_shown, played, summary, walk_as_far_as, walk_lap,
+  walk_to,
 }
 
 with test_tabs
