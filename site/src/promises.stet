@@ -238,6 +238,10 @@ fn follow_draft(before: Season, draft: Draft) -> Season {
   prove if place == 11 { season.lap.stops == stops }
   prove season.garden.scene.is_clean()
   prove next.scene == season.garden.scene.ticked()
+
+  // A milking takes no time until the next beat, and on clean stems she won't wade in that.
+  prove beats_into_lap(season) == beats_into_lap(before)
+  prove not next.scene.ant.is_wading
   _ = season.tick()
   season
 }
