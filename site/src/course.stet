@@ -42,7 +42,6 @@ pub proof fn milking_keeps_course(scene: Scene, made: [Place], round: Round, lap
 
   milked = scene.milked()
   if has_kept_to(round.laps[lap], made + [scene.ant.place], milked.ant) {
-    prove round.laps[lap].has(scene.ant.place)
     before = Rehearsal { scene, lap }
 
     // The rehearsal would have milked here too, so a beat later the two are the same.
