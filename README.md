@@ -30,6 +30,8 @@ been tried only in Chromium.
 - There are three plants, of four days each. Their last days take rounds of two, three and four laps.
 - On a phone, either way up, the whole garden is in view with the main button and any "Pass". Held
   sideways, from 568 by 320 to 844 by 400, the garden is at least three quarters of the height across.
+- Any window that's wider than it is high, and is up to 832 pixels across or 480 high, has the
+  sideways layout: the garden takes the room that it can, and the buttons are at the top of the panel.
 
 The brief leaves these open, so they're this page's choices:
 
@@ -87,6 +89,8 @@ The brief leaves these open, so they're this page's choices:
   is overlong.
 - **Help doesn't outlast a reload.** A reload forgets "Show me a round" with the rest of the
   unfinished day, so the evening can then say "You found it yourself".
+- **P doesn't pause on a Russian keyboard layout,** where that key types "з". The button still works.
+- **At 320 pixels wide, the row of plants scrolls** a little to the side.
 
 ## The rules that it keeps
 
