@@ -1,6 +1,7 @@
 import test_tabs { BrowserTab, css, open_blank_tab, role, wait }
 import ./helpers {
-  advice_shown, ant_position, knot_places, open_game, open_largest_day, wait_beats, walk_to,
+  advice_shown, ant_position, drop_counts, knot_places, open_game, open_largest_day, open_saved,
+  played, wait_beats, walk_to,
 }
 import ./plant { Plant }
 
@@ -126,6 +127,14 @@ fn hold(tab: BrowserTab, key: Str) {
 
 fn pips_count(tab: BrowserTab) -> Text { tab.texts(css(".dye-0 .beats-left")).join("") }
 
+test "a change of pace sends a waiting ant on without milking, and N then passes nobody" {
+  tab = open_waiting()
+  tab.click("Steady")
+  walk_to(tab, 4)
+  for key in ["n", "space"] { tab.press(key) }
+  expect tab.texts(css(".beats-left")) == ["11", "31"] and tab.count(css(".weft .stop")) == 1
+}
+
 test "while the ant waits, Space on Pause pauses her" {
   tab = open_waiting()
   tab.press_in("Pause", "space")
@@ -246,6 +255,17 @@ test "P, the help and leaving the window all pause the game" {
   wait(5s)
   tab.click("Close")
   expect tab.is_focused("Walk") and ant_position(tab) < 0.5
+}
+
+test "in the evening, the focus stays with the sound's button and with the help's" {
+  tab = open_saved(played(:bean, 1))
+  tab.click("Unmute")
+  expect tab.is_focused("Mute")
+  tab.press("space")
+  expect tab.is_focused("Unmute")
+  for target in ["How to play", "Close"] { tab.click(target) }
+  expect tab.is_focused("How to play")
+  expect tab.is_visible(css(".cloth")) and drop_counts(tab) == ["11", "0", "0", "11"]
 }
 
 test "a tap on the picture sets the ant walking, but a finger that scrolls the page doesn't" {

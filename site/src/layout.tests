@@ -104,3 +104,16 @@ test "upright phones and desktop windows keep their large gardens" {
     expect garden_width(tab) >= F64(least)
   }
 }
+
+test "any wide window up to 832 pixels across or 480 high has the sideways layout" {
+  tab = open_largest_day()
+  for (width, height, garden, is_sideways) in [
+    (800, 600, 548, true),
+    (1000, 480, 428, true),
+    (1000, 481, 393, false),
+  ] {
+    tab.resize(width, height)
+    expect garden_width(tab) == F64(garden)
+    expect (tab.bounding_box("Walk").y < tab.bounding_box(css(".news h2")).y) == is_sideways
+  }
+}

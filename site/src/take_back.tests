@@ -271,3 +271,35 @@ test "on a phone, the button and the whole garden are in view together" {
     if tab.is_enabled(button) { tab.click(button) }
   }
 }
+
+test "a later lap that's taken back in the beat of a milking keeps the earlier laps' drops" {
+  tab = open_game()
+  tab.press("space")
+  walk_lap(tab, [2])
+  walk_lap(tab, [2, 4])
+  walk_to(tab, 2)
+  tab.press("space")
+  expect drop_counts(tab) == ["10", "0", "1", "11"]
+  tab.press("b")
+  expect drop_counts(tab) == ["6", "0", "5", "11"] and beats_left(tab) == ["3", "22"]
+  expect knot_places(tab) == [2, 4] and advice_shown(tab).contains("for 1 more lap ")
+}
+
+test "two spills on one beat are both shown, and both stay counted when their lap is taken back" {
+  tab = open_saved(played(:bean, 3))
+  tab.click("Morning: meet Tansy")
+  expect drop_counts(tab) == ["61", "0", "0", "61"]
+  tab.press("space")
+  walk_lap(tab, [2, 6])
+  walk_lap(tab, [2, 6, 8, 11])
+  walk_to(tab, 1)
+  expect drop_counts(tab)[1] == "0"
+  walk_to(tab, 2)
+  expect drop_counts(tab) == ["71", "10", "1", "82"] and tab.count(css(".puddle")) == 2
+  expect tab.count(css("[data-lap='3'] .spill")) == 2
+  expect advice_shown(tab)
+    == "Moss spilled. The sticky place costs a beat on each of the next two crossings."
+  tab.press("b")
+  expect drop_counts(tab) == ["71", "10", "8", "89"] and tab.count(css(".puddle")) == 0
+  expect beats_left(tab)[..2] == ["1", "1"]
+}
