@@ -1,24 +1,17 @@
 // The counts that the page gives a player during the day.
 import test_tabs { BrowserTab, css }
 import ./plant { Plant }
-import ./helpers {
-  advice_shown, drop_counts, knot_places, open_saved, played, walk_as_far_as, walk_lap, walk_to,
-}
-
-// One of the bean's days, after these laps, with the ant still walking.
-fn open_after(day: Int, laps: [List<Int>]) -> BrowserTab {
-  tab = open_saved(played(:bean, day - 1))
-  if day > 1 { tab.click(css("footer .honey")) }
-  tab.press("space")
-  for stops in laps { walk_lap(tab, stops) }
-  tab
+import ./page_helpers {
+  advice_shown, drop_counts, knot_places, open_morning, walk_as_far_as, walk_lap, walk_laps,
+  walk_to,
 }
 
 fn laps_in_garden(tab: BrowserTab) -> List<Text> { tab.texts(css(".hub .prompt")) }
 
 test "the laps to go count a shorter round that the knots will lead to" with test_tabs {
   set_time_limit(120s)
-  tab = open_after(2, [[2, 4, 6], [2], [2, 4]])
+  tab = open_morning(:bean, 2)
+  walk_laps(tab, [[2, 4, 6], [2], [2, 4]])
   expect laps_in_garden(tab) == ["2 laps to go"] and advice_shown(tab).contains("for 2 more laps")
   expect knot_places(tab) == [2, 4, 6]
   walk_lap(tab, [2, 4, 6])
@@ -30,7 +23,8 @@ test "the laps to go count a shorter round that the knots will lead to" with tes
 
 test "the laps to go are right after six laps, and again once a lap is taken back" with test_tabs {
   set_time_limit(120s)
-  tab = open_after(2, [[2, 4, 6], [2], [2, 4], [2, 6], [2, 4], [2]])
+  tab = open_morning(:bean, 2)
+  walk_laps(tab, [[2, 4, 6], [2], [2, 4], [2, 6], [2, 4], [2]])
   expect laps_in_garden(tab) == ["2 laps to go"]
   walk_lap(tab, knot_places(tab))
   expect laps_in_garden(tab) == ["1 lap to go"]
@@ -46,7 +40,8 @@ test "the laps to go are right after six laps, and again once a lap is taken bac
 test "the advice after a spill counts down, and back up when the lap is taken back" with test_tabs {
   set_time_limit(120s)
   two_left = "Moss spilled. The sticky place costs a beat on each of the next two crossings."
-  tab = open_after(1, [[2], [2], [2]])
+  tab = open_morning(:bean, 1)
+  walk_laps(tab, [[2], [2], [2]])
   walk_to(tab, 1)
   expect advice_shown(tab) == two_left
   walk_as_far_as(tab, 7, [2, 4])
@@ -57,7 +52,8 @@ test "the advice after a spill counts down, and back up when the lap is taken ba
 
 test "after a spill ahead of the ant, the advice comes to say that it's clean" with test_tabs {
   set_time_limit(120s)
-  tab = open_after(3, [[2], [2, 4], [2, 6]])
+  tab = open_morning(:bean, 3)
+  walk_laps(tab, [[2], [2, 4], [2, 6]])
   walk_to(tab, 1)
   expect advice_shown(tab) == "Plum spilled. The sticky place costs a beat on the next crossing."
   walk_as_far_as(tab, 11, [2, 4])

@@ -1,8 +1,9 @@
 import test_tabs { BrowserTab, css, open_tab, wait }
-import ./helpers {
-  drop_counts, first_version_save, open_first_visit, open_game, open_saved, open_saved_text, places,
-  played, wait_beats, walk_lap, walk_to,
+import ./page_helpers {
+  drop_counts, open_first_visit, open_game, open_saved, open_saved_text, places, wait_beats,
+  walk_lap, walk_laps, walk_to,
 }
+import ./season_helpers { first_version_save, played }
 
 with test_tabs
 
@@ -50,8 +51,7 @@ test "two tabs that play at once keep each other's days" {
   // This one is still on the bean's first morning when the first tab finishes that day.
   behind = open_tab("/")
   behind.click("Broad bean")
-  first.press("space")
-  for _ in 0..2 { walk_lap(first, [2, 4]) }
+  walk_laps(first, [[2, 4], [2, 4]])
   behind.click("Thistle")
   behind.click("Broad bean")
   expect behind.is_visible("A round you can keep")

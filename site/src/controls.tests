@@ -1,9 +1,10 @@
 import test_tabs { BrowserTab, css, open_blank_tab, role, wait }
-import ./helpers {
-  advice_shown, ant_position, drop_counts, knot_places, open_game, open_largest_day, open_saved,
-  played, wait_beats, walk_to,
-}
 import ./plant { Plant }
+import ./page_helpers {
+  advice_shown, ant_position, beats_left, drop_counts, finished_laps, hold, knot_places, open_game,
+  open_largest_day, open_saved, question, wait_beats, walk_to,
+}
+import ./season_helpers { played }
 
 with test_tabs
 
@@ -39,7 +40,7 @@ test "a pause stops the ant and the filling, and the press that ends it doesn't 
   tab.click("Pause")
   wait(20s)
   tab.click("Walk")
-  expect tab.texts(css(".dye-0 .beats-left")) == ["13"] and 1.9 < ant_position(tab) < 2.1
+  expect beats_left(tab)[0] == "13" and 1.9 < ant_position(tab) < 2.1
 }
 
 test "a patient ant waits beside each aphid, with the clock stopped, to be told what to do" {
@@ -47,13 +48,13 @@ test "a patient ant waits beside each aphid, with the clock stopped, to be told 
   tab.click("Wait for me")
   tab.press("space")
   wait(30s)
-  expect tab.texts(css(".sr-only[role=status]")) == ["Pip can wait 13 beats. Milk or pass?"]
+  expect question(tab) == "Pip can wait 13 beats. Milk or pass?"
   tab.press("space")
   wait(5s)
-  expect tab.texts(css(".sr-only[role=status]")) == ["Moss can wait 26 beats. Milk or pass?"]
+  expect question(tab) == "Moss can wait 26 beats. Milk or pass?"
   tab.click("Pass")
   wait(10s)
-  expect tab.texts(css(".weft .beats")) == ["13"] and 1.9 < ant_position(tab) < 2.2
+  expect finished_laps(tab) == ["13"] and 1.9 < ant_position(tab) < 2.2
   tab.press("n")
   wait(5s)
   expect 3.9 < ant_position(tab) < 4.2
@@ -89,10 +90,8 @@ test "while the ant stands still, Space presses the button that has the focus" {
   expect ant_position(tab) == 0.0 and tab.is_visible("Walk")
 }
 
-fn question(tab: BrowserTab) -> Text { tab.texts(css(".sr-only[role=status]")).join("") }
-
 test "while the ant waits, Tab and Space pass an aphid, and the knots stay" {
-  tab = open_largest_day()
+  tab = open_largest_day(:patient)
   tab.click("Show me a round")
   for _ in 0..3 {
     tab.press("space")
@@ -115,30 +114,18 @@ fn open_waiting() -> BrowserTab {
   tab
 }
 
-fn hold(tab: BrowserTab, key: Str) {
-  tab.key_down(key)
-  for _ in 0..4 {
-    wait(500ms)
-    tab.key_repeat(key)
-  }
-
-  tab.key_up(key)
-}
-
-fn pips_count(tab: BrowserTab) -> Text { tab.texts(css(".dye-0 .beats-left")).join("") }
-
 test "a change of pace sends a waiting ant on without milking, and N then passes nobody" {
   tab = open_waiting()
   tab.click("Steady")
   walk_to(tab, 4)
   for key in ["n", "space"] { tab.press(key) }
-  expect tab.texts(css(".beats-left")) == ["11", "31"] and tab.count(css(".weft .stop")) == 1
+  expect beats_left(tab) == ["11", "31"] and tab.count(css(".weft .stop")) == 1
 }
 
 test "while the ant waits, Space on Pause pauses her" {
   tab = open_waiting()
   tab.press_in("Pause", "space")
-  expect tab.is_visible("Paused") and pips_count(tab) == "13"
+  expect tab.is_visible("Paused") and beats_left(tab)[0] == "13"
 }
 
 test "while the ant waits, Space opens the plan or the help, and milks nobody" {
@@ -146,7 +133,7 @@ test "while the ant waits, Space opens the plan or the help, and milks nobody" {
   button = each("Plan a round", "How to play")
   tab.press_in(button, "space")
   expect tab.is_visible(role(:dialog, button))
-  expect pips_count(tab) == "13" and tab.count(css(".weft .stop")) == 0
+  expect beats_left(tab)[0] == "13" and tab.count(css(".weft .stop")) == 0
 }
 
 test "while the ant waits, Space that's held on Take back a lap leaves her on her nest" {
@@ -154,7 +141,7 @@ test "while the ant waits, Space that's held on Take back a lap leaves her on he
   tab.focus("Take back a lap")
   hold(tab, "space")
   wait(2s)
-  expect ant_position(tab) == 0.0 and pips_count(tab) == "15"
+  expect ant_position(tab) == 0.0 and beats_left(tab)[0] == "15"
 }
 
 test "while the ant waits, Space that's held on Milk milks once" {

@@ -1,7 +1,7 @@
 import test_tabs { css, wait }
-import ./helpers {
-  advice_shown, ant_position, drop_counts, knot_places, open_game, open_saved, played, position_of,
-  wait_beats, walk_lap, walk_to,
+import ./page_helpers {
+  advice_shown, ant_position, beats_left, drop_counts, finished_laps, knot_places, open_game,
+  open_morning, position_of, wait_beats, walk_lap, walk_to,
 }
 
 with test_tabs
@@ -19,10 +19,10 @@ test "a press beside Pip restarts her filling, and holds the ant up for a beat" 
   tab = open_game()
   tab.press("space")
   wait_beats(14)
-  expect tab.texts(css(".dye-0 .beats-left")) == ["1"] and tab.count(css(".dye-0 .drop")) == 4
+  expect beats_left(tab)[0] == "1" and tab.count(css(".dye-0 .drop")) == 4
   expect tab.count(css(".dye-0.within-reach")) == 1
   tab.press("space")
-  expect tab.texts(css(".dye-0 .beats-left")) == ["15"] and tab.count(css(".dye-0 .drop")) == 0
+  expect beats_left(tab)[0] == "15" and tab.count(css(".dye-0 .drop")) == 0
   expect drop_counts(tab)[0] == "4" and tab.count(css(".gain", text: "+4")) == 1
   wait_beats(3)
   expect tab.count(css(".gain")) == 0
@@ -70,8 +70,7 @@ test "the knots of a shown round go one by one as it's followed, and all at once
 }
 
 test "the knots mark the stops of the lap that the ant is on" {
-  tab = open_saved(played(:bean, 3))
-  tab.click("Morning: meet Tansy")
+  tab = open_morning(:bean, 4)
   tab.click("Show me a round")
   expect knot_places(tab) == [2, 4, 11]
   tab.press("space")
@@ -98,7 +97,7 @@ test "the loom shows each lap's stops, spills and length, and keeps to the lates
 
   // Pip is milked on beat 2 and spills on beat 18, so the third lap has a sticky place.
   wait_beats(37)
-  expect tab.texts(css(".weft .beats")) == ["13", "12", "13"]
+  expect finished_laps(tab) == ["13", "12", "13"]
   expect tab.count(css(".weft .stop")) == 1
   expect tab.count(css("[data-lap='1'] [data-row='0'] .stop")) == 1
   expect tab.count(css("[data-lap='1'] .spill")) == 0
@@ -126,8 +125,7 @@ test "each ring shows how near its own aphid is to spilling" {
 }
 
 test "a lap with a stop too many is shown as overlong, and the loom's rows are in walking order" {
-  tab = open_saved(played(:bean, 3))
-  tab.click("Morning: meet Tansy")
+  tab = open_morning(:bean, 4)
   tab.press("space")
   for place in [2, 4, 6, 8] {
     walk_to(tab, place)

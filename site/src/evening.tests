@@ -1,8 +1,8 @@
 import test_tabs { BrowserTab, css, wait }
-import ./helpers {
-  advice_shown, first_version_save, open_game, open_saved, open_saved_text, places, played,
-  wait_beats, walk_lap,
+import ./page_helpers {
+  advice_shown, open_game, open_saved, open_saved_text, places, wait_beats, walk_lap, walk_laps,
 }
+import ./season_helpers { first_version_save, played }
 
 with test_tabs
 
@@ -98,8 +98,7 @@ test "the evening owns up to help, and to the drops that it cost" {
   tab.press("space")
   wait_beats(7)
   tab.click("Show me a round")
-  tab.press("space")
-  for _ in 0..2 { walk_lap(tab, [2, 4]) }
+  walk_laps(tab, [[2, 4], [2, 4]])
   expect tab.texts(css(".summary > span")) == [
     "It repeats after 1 lap and 14 beats. You kept it with help, and spilled 3 drops on the way.",
   ]

@@ -1,6 +1,6 @@
 // Which gold knots the player sees.
 import test_tabs { css }
-import ./helpers {
+import ./page_helpers {
   advice_shown, drop_counts, follow_knots, knot_places, make_plan, open_game, open_plan, summary,
   walk_as_far_as, walk_lap, walk_to,
 }

@@ -1,6 +1,6 @@
 // How the day's screen fits windows of each shape.
 import test_tabs { BoundingBox, BrowserTab, css, open_blank_tab, wait }
-import ./helpers { open_largest_day }
+import ./page_helpers { open_largest_day }
 
 with test_tabs
 
@@ -36,7 +36,7 @@ fn has_room(tab: BrowserTab) -> Bool {
 }
 
 test "on a phone held sideways, the garden is large, and in view with Milk and Pass" {
-  tab = open_largest_day()
+  tab = open_largest_day(:patient)
   tab.press("space")
   wait(5s)
   sizes = [(667, 375, 281), (640, 360, 270), (568, 320, 240), (640, 400, 300), (844, 390, 292)]
@@ -76,7 +76,7 @@ test "on any phone, either way up, the garden is large, and in view with its but
 }
 
 test "a choice at the foot of the panel brings the buttons back beside the garden" {
-  tab = open_largest_day()
+  tab = open_largest_day(:patient)
   tab.resize(568, 320)
   for choice in ["Slow", "Wait for me", "Show me a round", "Call the rain"] {
     tab.click(choice)
@@ -89,7 +89,7 @@ test "a choice at the foot of the panel brings the buttons back beside the garde
 }
 
 test "upright phones and desktop windows keep their large gardens" {
-  tab = open_largest_day()
+  tab = open_largest_day(:patient)
   for (width, height, least) in [
     (320, 568, 304),
     (360, 640, 344),
@@ -106,7 +106,7 @@ test "upright phones and desktop windows keep their large gardens" {
 }
 
 test "any wide window up to 832 pixels across or 480 high has the sideways layout" {
-  tab = open_largest_day()
+  tab = open_largest_day(:patient)
   for (width, height, garden, is_sideways) in [
     (800, 600, 548, true),
     (1000, 480, 428, true),

@@ -1,11 +1,8 @@
 import ./aphid { Perch }
+import ./season_helpers { plan_of }
 
 // Plum came before Tansy, but the ant meets her later.
 const bean: List<Aphid> = [Aphid(2, 15), Aphid(4, 31), Aphid(6, 47), Aphid(11, 36), Aphid(8, 54)]
-
-fn plan_of(herd: [Aphid], laps: List<List<Place>>) -> Plan {
-  Plan.of(herd, Round { laps }) else panic("it doesn't fit")
-}
 
 test "knots are kept in walking order however they're tied, and a second press unties one" {
   var plan = plan_of(bean, [[], [4]])

@@ -1,10 +1,9 @@
 import test_tabs { BrowserTab, css, open_blank_tab, wait }
 import ./aphid { Aphid }
-import ./round { Round }
-import ./helpers {
-  advice_shown, ant_position, first_version_save, is_over, make_plan, open_plan, open_saved_text,
-  plan_shown,
+import ./page_helpers {
+  advice_shown, ant_position, is_over, make_plan, open_largest_plan, open_plan, plan_shown,
 }
+import ./season_helpers { plan_of }
 
 with test_tabs
 
@@ -15,15 +14,6 @@ fn waits(tab: BrowserTab) -> List<Text> { tab.texts(css("td.wait")) }
 fn marked(tab: BrowserTab) -> List<Text> { tab.texts(css(".marked .who")) }
 
 fn verdict_shown(tab: BrowserTab) -> Text { tab.texts(css(".verdict[role=status]")).join("") }
-
-// The thistle of seed 77, whose last day has eight aphids.
-fn open_largest_plan() -> BrowserTab {
-  (three_days, _) = first_version_save.cut_text(",\n\{\"round\":\{\"laps\":[[2,3,")
-  tab = open_saved_text(three_days + `],"collected":190}]}`)
-  tab.click("Morning: meet Wren")
-  tab.click("Plan a round")
-  tab
-}
 
 test "a first day's plan starts empty, says what each knot does, and grows to six laps" {
   tab = open_plan(1)
@@ -66,8 +56,7 @@ test "all who would spill on the same beat are named, in walking order" {
 
   // Tansy came after Plum and Sloe, but is met before them.
   herd = [Aphid(2, 40), Aphid(3, 40), Aphid(4, 40), Aphid(9, 20), Aphid(5, 20), Aphid(7, 20)]
-  plan = Plan.of(herd, Round { laps: [[]] }) else panic("it doesn't fit")
-  expect verdict(plan) == "Tansy, Sloe and Plum would spill first, on lap 2."
+  expect verdict(plan_of(herd, [[]])) == "Tansy, Sloe and Plum would spill first, on lap 2."
 }
 
 test "the largest herd's rows are in walking order, and each has its own wait" {

@@ -1,5 +1,5 @@
-import ./helpers { places_and_times }
 import ./round { can_keep }
+import ./season_helpers { places_and_times }
 
 // The laps in each day's verified round, for as long as aphids keep coming.
 fn round_lengths(plant: Plant, seed: Int) -> List<Int> {

@@ -1,10 +1,11 @@
 // What one tab does to the games of another.
 import json
 import test_tabs { BrowserTab, css }
-import ./helpers {
-  drop_counts, open_game, open_saved, played, save_elsewhere, wait_beats, walk_lap,
-}
 import ./season { Day }
+import ./page_helpers {
+  drop_counts, open_game, open_morning, open_saved, save_elsewhere, wait_beats, walk_lap,
+}
+import ./season_helpers { played }
 
 with test_tabs
 
@@ -27,7 +28,7 @@ test "looking at another plant in an old tab doesn't wipe the days of a newer he
 }
 
 test "finishing a day in an old tab doesn't replace the cloth that's saved for it" {
-  tab = open_saved(played(:bean, 0))
+  tab = open_game()
   first = played(:bean, 1)
   save_elsewhere(tab, first, false)
   tab.press("space")
@@ -55,8 +56,7 @@ test "a tab goes on from another's evening, even one with fewer days than it was
 }
 
 test "a plant that was set aside catches up when it's chosen again" {
-  tab = open_saved(played(:bean, 1))
-  tab.click("Morning: meet Fern")
+  tab = open_morning(:bean, 2)
   tab.click("Rose")
   save_elsewhere(tab, played(:bean, 3), each(true, false))
   tab.click("Broad bean")
@@ -64,8 +64,7 @@ test "a plant that was set aside catches up when it's chosen again" {
 }
 
 test "an unfinished day is left alone by a save that isn't ahead of it" {
-  tab = open_saved(played(:bean, 1))
-  tab.click("Morning: meet Fern")
+  tab = open_morning(:bean, 2)
   tab.press("space")
   wait_beats(7)
   counts = drop_counts(tab)

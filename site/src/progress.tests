@@ -1,6 +1,6 @@
 import ./aphid { Place }
-import ./helpers { first_version_save, places_and_times, played }
 import ./round { Round }
+import ./season_helpers { first_version_save, places_and_times, play_lap, played }
 
 fn saved_after(days: Int) -> Progress {
   var progress = Progress {}
@@ -107,6 +107,15 @@ test "a game that the first version saved goes on with the same aphids" {
   expect whole_herd(bean) == [(2, 15), (8, 30), (5, 49), (10, 37), (11, 58)]
 }
 
+test "a first version's save from mid-season comes back as the evening that play reaches" {
+  var progress = json.decode<Progress>(first_version_save)
+  progress.seasons[0].days.truncate(3)
+  progress.seasons[0].collected = 187
+  back = progress.season(:thistle) else panic("it was lost")
+  evening = played(:thistle, 3, seed: 77)
+  expect back.is_evening and back.garden == evening.garden and back.days == evening.days
+}
+
 fn reloaded(season: Season) -> Season? {
   var progress = Progress {}
   progress.record(season)
@@ -128,27 +137,22 @@ test "an evening comes back however the player came to it" (
   first_laps: [u8; 4],
 ) {
   set_time_limit(120s)
+  places: List<Place> = [0, 1, 2, 3, 4, 5, 6, 7, 8, 9, 10, 11]
   var season = Season(plant, seed)
   for day, detour in detours {
     season.start_next_day()
-    for presses in detour { walk_round(edit season, place => presses[place]) }
+    for presses in detour {
+      play_lap(edit season, places.filter(place => presses[place]))
+    }
+
     round = season.garden.known_round
     for lap in 0..40 {
       if lap == 20 { season.show_round() }
       stops = season.guide()?.stops else round.stops(first_laps[day] + lap)
-      walk_round(edit season, place => stops.has(place))
+      play_lap(edit season, stops)
     }
 
     expect season.is_evening and comes_back(season)
-  }
-}
-
-// Walks one lap, unless the day is over.
-fn walk_round(edit season: Season, is_stop: fn(Place) -> Bool) {
-  loop {
-    if is_stop(season.garden.scene.ant.place) { _ = season.milk() }
-    _ = season.tick()
-    if season.garden.scene.is_at_nest() { return }
   }
 }
 

@@ -1,10 +1,9 @@
-import ./helpers { played }
+import ./season_helpers { morning, plan_of, play_beat, played }
 
 // A claim says nothing about a call that never returns, so each of these games is played once.
 
 test "following the last day's round from dawn ends the season" {
-  var dawn = played(:thistle, 3)
-  dawn.start_next_day()
+  dawn = morning(:thistle, 4)
   expect not follow_known_round(dawn, 127).is_evening
   expect follow_known_round(dawn, 128).is_over()
 }
@@ -21,18 +20,13 @@ test "an evening that's saved comes back" { expect save_and_reload(played(:bean,
 
 test "following a plan's knots ends the day, early if it has a shorter round inside it" {
   dawn = played(:bean, 0)
-  round = Round { laps: [[2], [2, 4], [2, 4]] }
-  plan = Plan.of(dawn.garden.scene.herd(), round) else panic("it doesn't fit")
+  plan = plan_of(dawn.garden.scene.herd(), [[2], [2, 4], [2, 4]])
   expect follow_plan(dawn, plan) is some((3, evening)) and evening.days.size == 1
 }
 
 test "following the knots of a first lap ends the day on the second" {
   var season = played(:bean, 0)
-  while season.garden.scene.ant.place < 11 {
-    _ = season.milk()
-    _ = season.tick()
-  }
-
+  while season.garden.scene.ant.place < 11 { play_beat(edit season, true) }
   expect follow_own_knots(season) is some((2, evening)) and evening.days.size == 1
 }
 
@@ -49,8 +43,7 @@ test "after a lap that's taken back, the day ends on the beat that it would have
 }
 
 test "taking back a lap leaves yesterday's round as the plan" {
-  var season = played(:bean, 1)
-  season.start_next_day()
+  var season = morning(:bean, 2)
   _ = season.tick()
   expect plan_after_taking_back(season, SavedPlan {}).round == Round { laps: [[2, 4]] }
 }

@@ -1,10 +1,4 @@
-import ./helpers { played }
-
-fn morning(plant: Plant, day: Int, seed: Int = 1) -> Season {
-  var season = played(plant, day - 1, seed: seed)
-  season.start_next_day()
-  season
-}
+import ./season_helpers { morning, plan_of }
 
 test "a first day's plan starts as an empty lap, and a later day's as yesterday's round" {
   expect todays_plan(morning(:bean, 1), SavedPlan {}).round.laps == [[]]
@@ -14,7 +8,7 @@ test "a first day's plan starts as an empty lap, and a later day's as yesterday'
 // Every herd has Pip at place 2, so this plan would fit any of them.
 test "a saved plan comes back on its own day of its own herd, and on no other" {
   today = morning(:bean, 2)
-  plan = Plan.of(today.garden.scene.herd(), Round { laps: [[], [2]] }) else panic("it doesn't fit")
+  plan = plan_of(today.garden.scene.herd(), [[], [2]])
   saved = json.decode<SavedPlan>(json.encode(SavedPlan.of(today, plan)))
   expect todays_plan(today, saved) == plan
   for other in [

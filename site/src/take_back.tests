@@ -1,19 +1,16 @@
 // Taking back a lap, as a player does it.
 import test_tabs { BrowserTab, css, wait }
 import ./settings { Pace }
-import ./helpers {
-  advice_shown, ant_position, drop_counts, follow_knots, is_over, knot_places, make_plan, open_game,
-  open_plan, open_saved, open_saved_text, plan_shown, played, summary, walk_as_far_as, walk_lap,
-  walk_to,
+import ./page_helpers {
+  advice_shown, ant_position, beats_left, drop_counts, finished_laps, follow_knots, hold, is_over,
+  knot_places, make_plan, open_game, open_largest_day, open_morning, open_plan, open_saved,
+  plan_shown, question, summary, walk_as_far_as, walk_lap, walk_laps, walk_to,
 }
+import ./season_helpers { played }
 
 with test_tabs
 
 const button = "Take back a lap"
-
-fn beats_left(tab: BrowserTab) -> List<Text> { tab.texts(css(".beats-left")) }
-
-fn finished_laps(tab: BrowserTab) -> List<Text> { tab.texts(css(".weft .beats")) }
 
 test "taking back the first lap leaves the ant standing at dawn, where the button is disabled" {
   tab = open_game()
@@ -68,16 +65,14 @@ test "B does nothing under the plan, counts once when it's held, and works at th
   tab.click("Close")
   expect tab.screen() == paused
 
-  tab.key_down("b")
-  for _ in 0..3 { tab.key_repeat("b") }
-  tab.key_up("b")
+  hold(tab, "b")
   expect drop_counts(tab) == ["6", "0", "5", "11"] and finished_laps(tab) == ["13", "14"]
   tab.press("b")
   expect beats_left(tab) == ["4", "18"] and drop_counts(tab) == ["0", "0", "5", "5"]
   expect finished_laps(tab) == ["13"] and tab.count(css(".weft .stop")) == 1
   tab.press("space")
   wait(30s)
-  expect tab.texts(css(".sr-only[role=status]")) == ["Pip can wait 2 beats. Milk or pass?"]
+  expect question(tab) == "Pip can wait 2 beats. Milk or pass?"
 }
 
 test "a plan's knots come back once the lap that strayed from them is taken back" {
@@ -107,8 +102,7 @@ fn puddle(tab: BrowserTab) -> Text? { tab.attribute(css(".puddle"), "transform")
 
 test "a place that the lap had worn is as sticky as it was" {
   tab = open_game()
-  tab.press("space")
-  for _ in 0..3 { walk_lap(tab, [2]) }
+  walk_laps(tab, [[2], [2], [2]])
   walk_as_far_as(tab, 7, [2, 4])
   expect drop_counts(tab) == ["14", "5", "2", "21"]
   expect puddle(tab) == "rotate(270.00) translate(0 -228) scale(0.7)"
@@ -119,14 +113,12 @@ test "a place that the lap had worn is as sticky as it was" {
 
 test "a spill stays spilled when its lap is taken back, though its sticky place goes" {
   tab = open_game()
-  tab.press("space")
-  for _ in 0..2 { walk_lap(tab, [2]) }
+  walk_laps(tab, [[2], [2]])
   walk_as_far_as(tab, 9, [2])
   expect drop_counts(tab)[1] == "5" and tab.count(css(".puddle")) == 1
   tab.click(button)
   expect drop_counts(tab) == ["4", "5", "7", "16"] and tab.count(css(".puddle")) == 0
-  tab.press("space")
-  for _ in 0..2 { walk_lap(tab, [2, 4]) }
+  walk_laps(tab, [[2, 4], [2, 4]])
   expect summary(tab).ends_with("You found it yourself, and spilled 5 drops on the way.")
   evening = tab.screen()
   tab.reload()
@@ -159,18 +151,9 @@ test "nothing is taken back past the rain, a shown round or a plan that's walked
   expect tab.is_disabled(button)
 }
 
-const thistles_third_evening = """
-  \{"plant":"thistle","seasons":[\{"plant":"thistle","seed":77,"days":[
-  \{"round":\{"laps":[[2,4,8,11],[2,6,8]]},"spilled":0,"was_shown":false},
-  \{"round":\{"laps":[[2,4,8,11],[2,6,8,10]]},"spilled":0,"was_shown":false},
-  \{"round":\{"laps":[[2,4,8,11],[2,8,10,11],[2,6,8,9]]},"spilled":0,"was_shown":false}
-  ],"collected":187}]}
-  """
-
 test "a slip on the thistle's eighth lap can be taken back, even after a visit to the rose" {
   set_time_limit(120s)
-  tab = open_saved_text(thistles_third_evening)
-  tab.click("Morning: meet Wren")
+  tab = open_largest_day(:steady)
   tab.click("Show me a round")
   follow_knots(tab, 7)
   walk_as_far_as(tab, 7, [2, 4, 6])
@@ -190,8 +173,7 @@ test "a slip on the thistle's eighth lap can be taken back, even after a visit t
 // A game that's paused on place 5 of its third lap.
 fn open_third_lap() -> BrowserTab {
   tab = open_game()
-  tab.press("space")
-  for _ in 0..2 { walk_lap(tab, [2]) }
+  walk_laps(tab, [[2], [2]])
   walk_to(tab, 5)
   tab.press("p")
   tab
@@ -212,11 +194,8 @@ test "the help explains it, and B does nothing until the help is closed" {
 
 test "a key that's held on the button counts once, and doesn't set the ant walking" {
   tab = open_third_lap()
-  key = each("enter", "space")
   tab.focus(button)
-  tab.key_down(key)
-  for _ in 0..3 { tab.key_repeat(key) }
-  tab.key_up(key)
+  hold(tab, each("enter", "space"))
   expect finished_laps(tab) == ["13", "13"] and ant_position(tab) == 0.0 and tab.is_focused("Walk")
 }
 
@@ -227,9 +206,8 @@ test "both clicks of a double click count" {
 }
 
 test "a double click that closes the plan takes nothing back, though the button is under it" {
-  tab = open_saved(played(:rose, 3))
+  tab = open_morning(:rose, 4)
   tab.resize(390, 800)
-  tab.click(css("footer .honey"))
   tab.press("space")
   walk_to(tab, 1)
   tab.press("p")
@@ -254,7 +232,7 @@ test "it stops an ant who's walking at any pace, even in the middle of a milking
 }
 
 test "on a phone, the button and the whole garden are in view together" {
-  tab = open_saved_text(thistles_third_evening)
+  tab = open_saved(played(:thistle, 3, seed: 77))
   tab.store(:local, "settings", `{"has_sound": false, "pace": "patient"}`)
   tab.resize(390, 800)
   tab.reload()
@@ -274,9 +252,7 @@ test "on a phone, the button and the whole garden are in view together" {
 
 test "a later lap that's taken back in the beat of a milking keeps the earlier laps' drops" {
   tab = open_game()
-  tab.press("space")
-  walk_lap(tab, [2])
-  walk_lap(tab, [2, 4])
+  walk_laps(tab, [[2], [2, 4]])
   walk_to(tab, 2)
   tab.press("space")
   expect drop_counts(tab) == ["10", "0", "1", "11"]
@@ -286,12 +262,9 @@ test "a later lap that's taken back in the beat of a milking keeps the earlier l
 }
 
 test "two spills on one beat are both shown, and both stay counted when their lap is taken back" {
-  tab = open_saved(played(:bean, 3))
-  tab.click("Morning: meet Tansy")
+  tab = open_morning(:bean, 4)
   expect drop_counts(tab) == ["61", "0", "0", "61"]
-  tab.press("space")
-  walk_lap(tab, [2, 6])
-  walk_lap(tab, [2, 6, 8, 11])
+  walk_laps(tab, [[2, 6], [2, 6, 8, 11]])
   walk_to(tab, 1)
   expect drop_counts(tab)[1] == "0"
   walk_to(tab, 2)

@@ -1,10 +1,11 @@
-// Helpers that several test files share.
+// Helpers for the tests that play the page, as a player does.
 import json
 import test_tabs { BrowserTab, css, open_tab, wait }
-import ./aphid { Aphid }
 import ./plant { Plant }
 import ./progress { Progress }
 import ./season { Season }
+import ./settings { Pace }
+import ./season_helpers { played }
 
 pub const beat = 560ms
 
@@ -15,35 +16,6 @@ pub fn open_first_visit() -> BrowserTab {
   tab.set_frame_rate(20)
   tab
 }
-
-// A season whose first days were played by following the page's own rounds.
-pub fn played(plant: Plant, days: Int, seed: Int = 1) -> Season {
-  var season = Season(plant, seed)
-  for _ in 0..days {
-    season.start_next_day()
-    while not season.is_evening {
-      stops = season.garden.known_round.stops(season.laps.size)
-      if stops.has(season.garden.scene.ant.place) { _ = season.milk() }
-      _ = season.tick()
-    }
-  }
-
-  season
-}
-
-pub fn places_and_times(herd: [Aphid]) -> List<(Int, Int)> {
-  herd.map(aphid => (Int(aphid.place), Int(aphid.filling_time)))
-}
-
-// The first version wrote this, at the end of a season on the thistle.
-pub const first_version_save = """
-  \{"plant":"thistle","seasons":[\{"plant":"thistle","seed":77,"days":[
-  \{"round":\{"laps":[[2,4,8,11],[2,6,8]]},"spilled":0,"was_shown":false},
-  \{"round":\{"laps":[[2,4,8,11],[2,6,8,10]]},"spilled":0,"was_shown":false},
-  \{"round":\{"laps":[[2,4,8,11],[2,8,10,11],[2,6,8,9]]},"spilled":0,"was_shown":false},
-  \{"round":\{"laps":[[2,3,8,11],[2,4,8,10],[2,3,8,11],[2,6,8,9]]},"spilled":0,"was_shown":false}
-  ],"collected":319}]}
-  """
 
 pub fn open_saved_text(text: Str) -> BrowserTab {
   tab = open_first_visit()
@@ -66,7 +38,34 @@ pub fn save_elsewhere(tab: BrowserTab, latest: Season, is_heard: Bool) {
 }
 
 // The bean's first morning, with Pip at place 2 filling in 15, and Moss at place 4 filling in 31.
-pub fn open_game() -> BrowserTab { open_saved(played(:bean, 0)) }
+pub fn open_game() -> BrowserTab { open_morning(:bean, 1) }
+
+// Dawn on a day, counted from 1, when the earlier days were kept by following the page's rounds.
+pub fn open_morning(plant: Plant, day: Int, seed: Int = 1) -> BrowserTab {
+  tab = open_saved(played(plant, day - 1, seed: seed))
+  if day > 1 { tab.click(css("footer .honey")) }
+  tab
+}
+
+// The last morning on the thistle of seed 77, which has eight aphids.
+pub fn open_largest_day(pace: Pace) -> BrowserTab {
+  tab = open_morning(:thistle, 4, seed: 77)
+  tab.click(pace.title)
+  tab
+}
+
+// The plan of one of the bean's days. Its first two days were kept with one lap for everyone.
+pub fn open_plan(day: Int) -> BrowserTab {
+  tab = open_morning(:bean, day)
+  tab.click("Plan a round")
+  tab
+}
+
+pub fn open_largest_plan() -> BrowserTab {
+  tab = open_largest_day(:steady)
+  tab.click("Plan a round")
+  tab
+}
 
 // Collected, spilled, on aphids and made.
 pub fn drop_counts(tab: BrowserTab) -> List<Text> { tab.texts(css(".drop-counts dd")) }
@@ -100,6 +99,26 @@ pub fn knot_places(tab: BrowserTab) -> List<Int> {
 
 pub fn advice_shown(tab: BrowserTab) -> Text { tab.texts(css(".advice")).join("") }
 
+// What a screen reader hears while the ant waits to be told.
+pub fn question(tab: BrowserTab) -> Text { tab.texts(css(".sr-only[role=status]")).join("") }
+
+// How long each aphid can wait, in the order in which they came.
+pub fn beats_left(tab: BrowserTab) -> List<Text> { tab.texts(css(".beats-left")) }
+
+// The beats in each lap that the loom shows as finished.
+pub fn finished_laps(tab: BrowserTab) -> List<Text> { tab.texts(css(".weft .beats")) }
+
+// Holds a key down for two seconds.
+pub fn hold(tab: BrowserTab, key: Str) {
+  tab.key_down(key)
+  for _ in 0..4 {
+    wait(500ms)
+    tab.key_repeat(key)
+  }
+
+  tab.key_up(key)
+}
+
 // Walks part of a lap, with these stops.
 pub fn walk_as_far_as(tab: BrowserTab, end: Int, stops: [Int]) {
   for place in stops {
@@ -117,6 +136,12 @@ pub fn walk_lap(tab: BrowserTab, stops: [Int]) {
 
   // The lap ends on the next beat, or on the one after if she's still milking.
   wait(if stops.has(11) { beat * 5 / 4 } else { beat * 3 / 4 })
+}
+
+// Sets the ant walking from her nest, and walks these laps.
+pub fn walk_laps(tab: BrowserTab, laps: [List<Int>]) {
+  tab.press("space")
+  for stops in laps { walk_lap(tab, stops) }
 }
 
 pub fn follow_knots(tab: BrowserTab, laps: Int) {
@@ -138,14 +163,6 @@ pub fn places(tab: BrowserTab) -> List<Int> {
   List.filled_by(tab.count(css(".aphid")), index => {
     position_of(tab, ".aphid.dye-{index} > g:first-child").round().to_int_clamped(0, 11)
   })
-}
-
-// The plan of one of the bean's days. Its first two days were kept with one lap for everyone.
-pub fn open_plan(day: Int) -> BrowserTab {
-  tab = open_saved(played(:bean, day - 1))
-  if day > 1 { tab.click(css("footer .honey")) }
-  tab.click("Plan a round")
-  tab
 }
 
 fn planned_names(tab: BrowserTab) -> List<Text> {
@@ -177,12 +194,4 @@ pub fn make_plan(tab: BrowserTab, wanted: Str) {
       if has_knot(tab, name, lap) != stops.contains(name) { tab.click("{name}, lap {lap + 1}") }
     }
   }
-}
-
-// The last morning on the thistle of seed 77, which has eight aphids, at the pace "Wait for me".
-pub fn open_largest_day() -> BrowserTab {
-  tab = open_saved(played(:thistle, 3, seed: 77))
-  tab.click("Morning: meet Wren")
-  tab.click("Wait for me")
-  tab
 }
