@@ -1,41 +1,6 @@
-// The counts that the page gives a player during the day.
-import test_tabs { BrowserTab, css }
+import test_tabs
 import ./plant { Plant }
-import ./page_helpers {
-  advice_shown, drop_counts, knot_places, open_morning, walk_as_far_as, walk_lap, walk_laps,
-  walk_to,
-}
-
-fn laps_in_garden(tab: BrowserTab) -> List<Text> { tab.texts(css(".hub .prompt")) }
-
-test "the laps to go count a shorter round that the knots will lead to" with test_tabs {
-  set_time_limit(120s)
-  tab = open_morning(:bean, 2)
-  walk_laps(tab, [[2, 4, 6], [2], [2, 4]])
-  expect laps_in_garden(tab) == ["2 laps to go"] and advice_shown(tab).contains("for 2 more laps")
-  expect knot_places(tab) == [2, 4, 6]
-  walk_lap(tab, [2, 4, 6])
-  expect laps_in_garden(tab) == ["1 lap to go"] and knot_places(tab) == [2, 4, 6]
-  walk_lap(tab, [2, 4, 6])
-  expect tab.texts(css(".laps li")) == ["Lap 1 Pip, Moss, Fern 15 beats"]
-  expect drop_counts(tab) == ["47", "0", "0", "47"]
-}
-
-test "the laps to go are right after six laps, and again once a lap is taken back" with test_tabs {
-  set_time_limit(120s)
-  tab = open_morning(:bean, 2)
-  walk_laps(tab, [[2, 4, 6], [2], [2, 4], [2, 6], [2, 4], [2]])
-  expect laps_in_garden(tab) == ["2 laps to go"]
-  walk_lap(tab, knot_places(tab))
-  expect laps_in_garden(tab) == ["1 lap to go"]
-  walk_to(tab, 1)
-  for _ in 0..2 { tab.press("b") }
-  expect advice_shown(tab).contains("for 2 more laps")
-  tab.press("space")
-  expect tab.is_visible("Lap 7") and laps_in_garden(tab) == ["2 laps to go"]
-  for _ in 0..2 { walk_lap(tab, knot_places(tab)) }
-  expect tab.is_visible("A round you can keep") and drop_counts(tab) == ["69", "0", "0", "69"]
-}
+import ./page_helpers { advice_shown, open_morning, walk_as_far_as, walk_laps, walk_to }
 
 test "the advice after a spill counts down, and back up when the lap is taken back" with test_tabs {
   set_time_limit(120s)

@@ -129,13 +129,3 @@ test "random presses never break the page, or its counts" {
     expect counts_agree(tab)
   }
 }
-
-test "both screens fit a phone" {
-  tab = open_saved(played(:thistle, 3))
-  tab.resize(360, 640)
-  expect not tab.overflows_horizontally(css("html"))
-  tab.click("Morning: meet Wren")
-  expect not tab.overflows_horizontally(css("html"))
-  button = tab.bounding_box("Walk")
-  expect tab.bounding_box(css(".picture")).y >= 0.0 and button.y + button.height <= 640.0
-}

@@ -1,7 +1,7 @@
 import test_tabs { css, wait }
 import ./page_helpers {
-  advice_shown, ant_position, beats_left, drop_counts, finished_laps, knot_places, open_game,
-  open_morning, position_of, wait_beats, walk_lap, walk_to,
+  advice_shown, ant_position, beats_left, drop_counts, finished_laps, open_game, open_morning,
+  wait_beats, walk_to,
 }
 
 with test_tabs
@@ -55,27 +55,6 @@ test "the rain washes the stems, counts the herd's drops as spilled, and waits f
   wait(5s)
   expect drop_counts(tab) == ["0", "7", "0", "7"]
   expect tab.count(css(".puddle")) == 0 and ant_position(tab) == 0.0 and tab.is_focused("Walk")
-}
-
-test "the knots of a shown round go one by one as it's followed, and all at once if it isn't" {
-  tab = open_game()
-  tab.click("Show me a round")
-  expect advice_shown(tab).contains("for 2 more laps") and tab.count(css(".knot")) == 2
-  tab.press("space")
-  walk_to(tab, 2)
-  tab.press("space")
-  expect tab.count(css(".knot")) == 1 and position_of(tab, ".knot") == 4.0
-  walk_to(tab, 0)
-  expect tab.count(css(".knot")) == 0 and advice_shown(tab).ends_with("time to milk everyone.")
-}
-
-test "the knots mark the stops of the lap that the ant is on" {
-  tab = open_morning(:bean, 4)
-  tab.click("Show me a round")
-  expect knot_places(tab) == [2, 4, 11]
-  tab.press("space")
-  walk_lap(tab, [2, 4, 11])
-  expect knot_places(tab) == [2, 6, 8] and advice_shown(tab).contains("for 3 more laps")
 }
 
 test "the ant waits for a browser that stalls, and doesn't skip an aphid" {

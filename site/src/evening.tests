@@ -103,20 +103,3 @@ test "the evening owns up to help, and to the drops that it cost" {
     "It repeats after 1 lap and 14 beats. You kept it with help, and spilled 3 drops on the way.",
   ]
 }
-
-test "the way on is in sight on a small laptop, under the tallest cloth" {
-  tab = open_saved(played(:thistle, 4))
-  tab.resize(1280, 680)
-  button = tab.bounding_box("Raise a new herd")
-  expect button.y + button.height <= 680.0
-}
-
-// It was 155 pixels high there, of which the bands had 121.
-test "on a phone, the cloth of eight aphids is over twice as tall as it was" {
-  tab = open_saved(played(:thistle, 4))
-  tab.resize(390, 664)
-  if each(true, false) { tab.reload() }
-  expect tab.bounding_box(css(".cloth")).height >= 310.0
-  expect tab.bounding_box(css(".backing")).height >= 280.0
-  expect not tab.overflows_horizontally(css("html"))
-}

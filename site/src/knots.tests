@@ -1,8 +1,55 @@
 // Which gold knots the player sees.
 import test_tabs { css }
+import ./season { Day, Guide, Season }
 import ./page_helpers {
-  advice_shown, drop_counts, follow_knots, knot_places, make_plan, open_game, open_plan, summary,
-  walk_as_far_as, walk_lap, walk_to,
+  advice_shown, drop_counts, follow_knots, knot_places, make_plan, open_game, open_morning,
+  open_plan, position_of, summary, walk_as_far_as, walk_lap, walk_to,
+}
+import ./season_helpers { plan_of, play_lap }
+
+test "the guide goes as soon as the ant strays from it" {
+  var season = Season(:bean, 1)
+  season.show_round()
+  _ = season.tick()
+  _ = season.tick()
+  expect season.guide() is not none
+  _ = season.tick()
+  expect season.guide() is none
+  play_lap(edit season, [])
+  expect season.route is none
+}
+
+test "a plan and a shown round replace each other, and the help still counts" {
+  var season = Season(:bean, 1)
+  plan = plan_of(season.garden.scene.herd(), [[2], [2, 4]])
+  expect season.walk_plan(plan)
+  season.show_round()
+  expect season.guide() == Guide { stops: [2, 4], laps_to_go: 2 }
+  expect season.walk_plan(plan) and season.guide() == Guide { stops: [2], laps_to_go: 4 }
+  for _ in 0..4 { play_lap(edit season, season.guide()?.stops else []) }
+  expect season.days == [Day { round: plan.round, spilled: 0, was_shown: true }]
+}
+
+test "the knots of a shown round go one by one as it's followed, and all at once if it isn't"
+    with test_tabs {
+  tab = open_game()
+  tab.click("Show me a round")
+  expect advice_shown(tab).contains("for 2 more laps") and tab.count(css(".knot")) == 2
+  tab.press("space")
+  walk_to(tab, 2)
+  tab.press("space")
+  expect tab.count(css(".knot")) == 1 and position_of(tab, ".knot") == 4.0
+  walk_to(tab, 0)
+  expect tab.count(css(".knot")) == 0 and advice_shown(tab).ends_with("time to milk everyone.")
+}
+
+test "the knots mark the stops of the lap that the ant is on" with test_tabs {
+  tab = open_morning(:bean, 4)
+  tab.click("Show me a round")
+  expect knot_places(tab) == [2, 4, 11]
+  tab.press("space")
+  walk_lap(tab, [2, 4, 11])
+  expect knot_places(tab) == [2, 6, 8] and advice_shown(tab).contains("for 3 more laps")
 }
 
 test "a plan's knots win over the player's own, though her round can still end the day"

@@ -54,7 +54,7 @@ test "the slowest aphid who's left out spills, however short the plan is" {
     == Spill { beats: 999, lap: 77, places: [6] }
 }
 
-// A model in the ticket's words, which knows nothing of scenes or rehearsals. It has the lap of
+// The model is a plain timetable, which knows nothing of scenes or rehearsals. It has the lap of
 // each beat, and the place of whoever is milked as that beat begins.
 fn schedule(round: Round) -> List<(Int, Int?)> {
   var beats = List<(Int, Int?)>()

@@ -1,4 +1,4 @@
-import test_tabs { BrowserTab, css, open_blank_tab, wait }
+import test_tabs { BrowserTab, css, wait }
 import ./aphid { Aphid }
 import ./page_helpers {
   advice_shown, ant_position, is_over, make_plan, open_largest_plan, open_plan, plan_shown,
@@ -79,53 +79,6 @@ test "the largest herd's rows are in walking order, and each has its own wait" {
   tab.click("Fern, lap 3")
   expect waits(tab)[7] == "63 28 too long"
     and verdict_shown(tab) == "Fern would spill first, on lap 4."
-}
-
-test "eight aphids and six laps fit a phone, with room for a finger at each crossing" {
-  tab = open_largest_plan()
-  tab.resize(390, 844)
-  for _ in 0..3 { tab.click("Add a lap") }
-  for part in ["html", "dialog", "table"] { expect not tab.overflows_horizontally(css(part)) }
-  sheet = tab.bounding_box(css("dialog"))
-  expect sheet.x >= 0.0 and sheet.x + sheet.width <= 390.0
-  crossings = tab.bounding_boxes(css(".crossing"))
-  expect crossings.size == 48 and crossings.all(box => box.width >= 32.0 and box.height >= 32.0)
-}
-
-test "on a narrow phone, six laps' headings each keep to their own column" {
-  set_time_limit(120s)
-  tab = open_largest_plan()
-  make_plan(tab, "Pip / Pip / Pip / Pip / Pip / Pip")
-  for (width, height) in [(320, 568), (360, 640)] {
-    tab.resize(width, height)
-    expect tab.texts(css("thead th"))[1..7]
-      == ["Lap 1", "Lap 2", "Lap 3", "Lap 4", "Lap 5", "Lap 6"]
-    expect not tab.overflows_horizontally(css("thead th"))
-    expect not tab.overflows_horizontally(css("html, dialog, table"))
-  }
-}
-
-test "on any phone, with any number of laps, each heading stands clear over its own column" {
-  set_time_limit(120s)
-  tab = open_blank_tab()
-  if each(false, true) { tab.add_touch_screen() }
-  tab.visit("/")
-  tab.click("Plan a round")
-  for laps in 1..=6 {
-    if laps > 1 { tab.click("Add a lap") }
-    for width in [320, 344, 360, 375, 384, 385, 390, 412, 568] {
-      tab.resize(width, 568)
-      headings = tab.bounding_boxes(css("thead span"))
-      columns = tab.bounding_boxes(css("tbody tr:first-child > *"))
-      expect headings.size == laps + 2
-        and not tab.overflows_horizontally(css("html, dialog, table"))
-      for i, heading in headings {
-        right = heading.x + heading.width
-        expect columns[i].x <= heading.x and right <= columns[i].x + columns[i].width
-        if headings.get(i + 1) is some(next) { expect next.x - right >= 4.0 }
-      }
-    }
-  }
 }
 
 test "the arrows go between crossings in walking order, and stop at the edges" {

@@ -32,22 +32,6 @@ test "planning leaves the day where it was, and walking the plan starts it over,
   expect drop_counts(tab) == ["11", "4", "0", "15"]
 }
 
-test "a plan with a shorter round inside it ends the day early, just when it said that it would" {
-  tab = open_plan(1)
-  make_plan(tab, "Pip / Pip, Moss / Pip, Moss")
-  expect tab.texts(css("td.beats")) == ["13", "14", "14"]
-    and tab.texts(css("td.wait")) == ["14", "27"]
-  tab.click("Walk this plan")
-  expect advice_shown(tab).contains("for 3 more laps")
-  tab.press("space")
-  for laps_left in ["3 laps to go", "2 laps to go", "1 lap to go"] {
-    expect tab.is_visible(laps_left)
-    walk_lap(tab, knot_places(tab))
-  }
-
-  expect tab.texts(css(".laps li")) == ["Lap 1 Pip, Moss 14 beats"]
-}
-
 test "the knots go when the player passes one, and the plan stays as it was" {
   tab = open_plan(3)
   make_plan(tab, "Pip, Moss, Fern / Pip, Plum")

@@ -56,3 +56,29 @@ pub const first_version_save = """
   \{"round":\{"laps":[[2,3,8,11],[2,4,8,10],[2,3,8,11],[2,6,8,9]]},"spilled":0,"was_shown":false}
   ],"collected":319}]}
   """
+
+// The places of the whole herd, in walking order.
+pub fn everyone(season: Season) -> List<Place> {
+  season.garden.scene.aphids.map(aphid => Place(aphid.place)).sorted()
+}
+
+// How many of a plant's days are over, for a test that draws one of its mornings.
+pub type DaysDone = Int where 0 <= it < 4
+
+// A slip does the opposite of what the known round or the knots ask, for one beat.
+pub type Move = follow(beats: u8) | slip | take_back | start_over(Restart)
+pub type Restart = rain | show_round | walk_plan
+
+pub fn is_asked(season: Season) -> Bool {
+  stops = season.guide()?.stops else season.garden.known_round.stops(season.laps.size)
+  stops.has(season.garden.scene.ant.place)
+}
+
+pub fn start_over(edit season: Season, restart: Restart) {
+  match restart {
+    :rain => season.rain()
+    :show_round => season.show_round()
+    :walk_plan =>
+      expect season.walk_plan(plan_of(season.garden.scene.herd(), season.garden.known_round.laps))
+  }
+}

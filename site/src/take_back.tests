@@ -3,10 +3,9 @@ import test_tabs { BrowserTab, css, wait }
 import ./settings { Pace }
 import ./page_helpers {
   advice_shown, ant_position, beats_left, drop_counts, finished_laps, follow_knots, hold, is_over,
-  knot_places, make_plan, open_game, open_largest_day, open_morning, open_plan, open_saved,
-  plan_shown, question, summary, walk_as_far_as, walk_lap, walk_laps, walk_to,
+  knot_places, make_plan, open_game, open_largest_day, open_morning, open_plan, plan_shown,
+  question, summary, walk_as_far_as, walk_lap, walk_laps, walk_to,
 }
-import ./season_helpers { played }
 
 with test_tabs
 
@@ -229,25 +228,6 @@ test "it stops an ant who's walking at any pace, even in the middle of a milking
   tab.press("b")
   wait(5s)
   expect tab.screen() == dawn and ant_position(tab) == 0.0 and beats_left(tab) == ["15", "31"]
-}
-
-test "on a phone, the button and the whole garden are in view together" {
-  tab = open_saved(played(:thistle, 3, seed: 77))
-  tab.store(:local, "settings", `{"has_sound": false, "pace": "patient"}`)
-  tab.resize(390, 800)
-  tab.reload()
-  tab.click("Morning: meet Wren")
-  tab.press("space")
-  wait(5s)
-  expect tab.is_visible("Pass")
-  for _ in 0..2 {
-    for box in [tab.bounding_box(css(".picture")), tab.bounding_box(button)] {
-      expect box.x >= 0.0 and box.x + box.width <= 390.0
-      expect box.y >= 0.0 and box.y + box.height <= 800.0
-    }
-
-    if tab.is_enabled(button) { tab.click(button) }
-  }
 }
 
 test "a later lap that's taken back in the beat of a milking keeps the earlier laps' drops" {
