@@ -229,7 +229,7 @@ It's all in site/src.
 | | |
 |-|-|
 | The rules | aphid, tally, scene (one beat), round (verifying), garden (the three rules) |
-| The game | planner, plant, diary (noticing a round), season, progress |
+| The game | round_search, plant, diary (noticing a round), season, progress |
 | The player's plan | plan (its edits and its verdict), saved_plan |
 | Only for proofs | promises (whole games), course (why the knots hold) |
 | Worked out for the screen | forecast, advice, timetable, geometry, names |

@@ -1,15 +1,14 @@
 // What the ant has done today, lap by lap, and the round that can be read from it.
-import ./aphid { Place, place_count }
-import ./round { Rehearsal, Round, can_keep, lists_real_stops, never_spills }
+import ./aphid { Place }
+import ./round {
+  Rehearsal, Round, can_keep, clean_lap_beats, lists_real_stops, most_laps_in_round, never_spills,
+}
 import ./scene { Scene }
-
-// The longest routine that the page looks for.
-pub const most_laps = 6
 
 // The places where the ant stopped, the places of the aphids who spilled, and how often she waded.
 pub data Lap { stops: List<Place> = [], spills: List<Place> = [], wades: Int = 0 }
 
-pub fn Lap.beats(self) -> Int { place_count + @stops.size + @wades }
+pub fn Lap.beats(self) -> Int { clean_lap_beats(@stops) + @wades }
 
 pub fn Lap.is_clean(self) -> Bool {
   claim result == (@spills.size == 0 and @wades == 0)
@@ -60,7 +59,7 @@ pub fn best_draft(laps: [Lap], scene: Scene) -> Draft? {
   }
 
   var best: Draft? = none
-  for length in 1..min(most_laps, laps.size) + 1 {
+  for length in 1..min(most_laps_in_round, laps.size) + 1 {
     // Once a round that has been kept is found, no longer one takes its place.
     invariant every shorter in 1..length {
       if has_been_kept(laps, shorter, scene) { best is some(draft) and draft.laps_to_go == 0 }

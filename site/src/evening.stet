@@ -2,12 +2,13 @@
 import icons { Icon }
 import widgets/dialog
 import widgets/tabs
-import ./aphid { Aphid, Place, place_count }
+import ./aphid { Aphid, Place }
 import ./cloth { Cloth }
 import ./drop_counts { DropCounts }
 import ./names { name }
 import ./plant { Plant }
 import ./play
+import ./round { clean_lap_beats }
 import ./season { Day }
 
 pub view Evening() {
@@ -89,7 +90,7 @@ view KeptRound(day: Day, herd: List<Aphid>) {
       <li>
         <strong>"Lap {lap + 1}"</strong>
         " {names_at(stops, herd)} "
-        <small>"{place_count + stops.size} beats"</small>
+        <small>"{clean_lap_beats(stops)} beats"</small>
       </li>
     }
   </ol>

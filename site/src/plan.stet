@@ -1,9 +1,8 @@
 // A round that the player is working out for a herd. Unlike a kept one, it needn't hold.
 import ./aphid { Aphid, Place }
-import ./diary { most_laps }
-import ./planner
 import ./round {
-  Rehearsal, Round, after, are_real_stops, can_keep, is_dry_after, lists_real_stops, never_spills,
+  Rehearsal, Round, after, are_real_stops, can_keep, is_dry_after, lists_real_stops,
+  most_laps_in_round, never_spills,
 }
 import ./scene { Scene }
 
@@ -16,7 +15,8 @@ pub fn Plan.of(take herd: List<Aphid>, take round: Round) -> Plan? {
   claim (result is not none) == (round.laps.size <= 6 and lists_real_stops(round, herd))
   claim if result is some(plan) { plan.herd == herd and plan.round == round }
 
-  if round.laps.size > most_laps or not round.laps.all(stops => are_real_stops(stops, herd)) {
+  if round.laps.size > most_laps_in_round
+      or not round.laps.all(stops => are_real_stops(stops, herd)) {
     return none
   }
 
@@ -39,7 +39,7 @@ pub fn Plan.toggle(edit self, lap: Size, index: Size) {
   @round.laps[lap] = stops.filter(stop => stop < place) + knot + stops.filter(stop => stop > place)
 }
 
-pub fn Plan.can_add_lap(self) -> Bool { @round.laps.size < most_laps }
+pub fn Plan.can_add_lap(self) -> Bool { @round.laps.size < most_laps_in_round }
 
 pub fn Plan.add_lap(edit self) {
   claim @round.laps
@@ -62,7 +62,7 @@ pub fn Plan.longest_wait(self, index: Size) -> Int? {
 
   place = @herd[index].place
   if not @round.laps.any(stops => stops.has(place)) { return none }
-  planner.longest_wait(@round, place)
+  @round.longest_wait(place)
 }
 
 // A spill comes after `beats` dry ones. Its lap counts from 1, and on past the plan's end.

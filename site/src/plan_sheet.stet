@@ -2,12 +2,12 @@
 import icons { Icon }
 import widgets/dialog
 import widgets/list_keys
-import ./aphid { place_count }
 import ./controls { focus_main_button }
 import ./names { in_walking_order, name }
 import ./plan { Plan }
 import ./planning
 import ./play
+import ./round { clean_lap_beats }
 
 pub view PlanSheet() {
   live plan = planning.plan()
@@ -75,7 +75,7 @@ view Crossings(plan: Plan) {
       <tr>
         <th scope="row" class="who">"Beats"</th>
         for lap, stops in plan.round.laps key lap {
-          <td class="beats">"{place_count + stops.size}"</td>
+          <td class="beats">"{clean_lap_beats(stops)}"</td>
         }
       </tr>
     </tfoot>

@@ -2,7 +2,7 @@
 import random
 import ./aphid { Aphid, FillingTime, Perch, place_count }
 import ./garden { Garden }
-import ./planner { find_round }
+import ./round_search { find_round }
 import ./scene { Scene }
 import ./tally { Tally }
 

@@ -3,14 +3,33 @@
 import ./aphid { Aphid, Place, place_count }
 import ./scene { Scene }
 
+// The longest round that a player can keep or plan.
+pub const most_laps_in_round = 6
+
+// How many beats a lap with these stops takes on clean stems.
+pub fn clean_lap_beats(stops: [Place]) -> Int { place_count + stops.size }
+
 // Each lap lists the places where the ant stops.
 pub data Round { laps: List<List<Place>> } where laps.size >= 1
 
 // How many beats the round takes on clean stems.
-pub fn Round.beats(self) -> Int { @laps.sum(stops => place_count + stops.size) }
+pub fn Round.beats(self) -> Int { @laps.sum(stops => clean_lap_beats(stops)) }
 
 // The stops of a lap, counted from 0, when the round is walked over and over.
 pub fn Round.stops(self, lap: Size) -> read List<Place> { @laps[lap % @laps.size] }
+
+// The most beats from one stop at a place to the next, as the round repeats. It has to stop there.
+pub fn Round.longest_wait(self, place: Place) -> Int {
+  var times = List<Int>(), lap_start = 0
+  for stops in @laps {
+    if stops.find(place) is some(earlier_stops) { times.push(lap_start + place + earlier_stops) }
+    lap_start += clean_lap_beats(stops)
+  }
+
+  var longest = @beats() - (times[times.size - 1] - times[0])
+  for i in 1..times.size { longest = max(longest, times[i] - times[i - 1]) }
+  longest
+}
 
 // Each lap lists just the stops that the ant would make: every one is at an aphid, and they're in
 // walking order, with none twice.

@@ -4,11 +4,11 @@ import ./aphid { Aphid, Place, capacity }
 import ./course {
   a_beat_keeps_course, has_kept_to, is_on_course, is_record_of, milking_keeps_course,
 }
-import ./diary { Draft, Lap, best_draft, most_laps, offered_draft }
+import ./diary { Draft, Lap, best_draft, offered_draft }
 import ./garden { Garden }
 import ./plan { Plan }
 import ./plant { Plant }
-import ./round { Round, can_keep, lists_real_stops, never_spills }
+import ./round { Round, can_keep, lists_real_stops, most_laps_in_round, never_spills }
 import ./scene { Scene }
 import ./tally { Tally }
 
@@ -129,7 +129,7 @@ pub fn resume(plant: Plant, seed: Int, days: [Day], collected: Size) -> Season? 
     invariant every_round_holds(season)
 
     season.start_next_day()
-    if day.round.laps.size > most_laps or not can_keep(season.garden.scene, day.round) {
+    if day.round.laps.size > most_laps_in_round or not can_keep(season.garden.scene, day.round) {
       return none
     }
 

@@ -1,14 +1,16 @@
-// Searches for a round that suits a herd. It only proposes: the garden rehearses what it finds.
-import ./aphid { Aphid, Place, place_count }
+// Searches for a round that suits a herd with a newcomer in it. It only proposes: the garden
+// rehearses what it finds.
+import ./aphid { Aphid, Place }
 import ./round { Round }
 
-const most_laps = 4
+// Every herd has a round this short, though a player may keep a longer one.
+const most_laps_searched = 4
 
-// A round with the fewest laps that will do, if there's one of up to `most_laps`.
+// A round with the fewest laps that will do, if there's one of up to `most_laps_searched`.
 pub fn find_round(herd: [Aphid]) -> Round? {
   // The quickest aphids leave the least choice, so they're fitted in first.
   by_speed = herd.sorted_by(aphid => aphid.filling_time)
-  for lap_count in 1..=most_laps {
+  for lap_count in 1..=most_laps_searched {
     no_stops = Round { laps: List.filled(lap_count, List<Place>()) }
     if fit(by_speed, 0, no_stops) is some(round) { return round }
   }
@@ -22,7 +24,7 @@ fn fit(herd: [Aphid], next: Size, round: Round) -> Round? {
   aphid = herd.get(next) else return round
   for laps in choices_of_laps(round.laps.size) {
     fuller = with_stops(copy round, aphid.place, laps)
-    if herd[..next + 1].all(fitted => longest_wait(fuller, fitted.place) <= fitted.filling_time) {
+    if herd[..next + 1].all(fitted => fuller.longest_wait(fitted.place) <= fitted.filling_time) {
       if fit(herd, next + 1, fuller) is some(found) { return found }
     }
   }
@@ -44,17 +46,4 @@ fn with_stops(take round: Round, place: Place, laps: [Int]) -> Round {
   }
 
   round
-}
-
-// The most beats from one stop at a place to the next, as the round repeats. It has to stop there.
-pub fn longest_wait(round: Round, place: Place) -> Int {
-  var times = List<Int>(), lap_start = 0
-  for stops in round.laps {
-    if stops.find(place) is some(earlier_stops) { times.push(lap_start + place + earlier_stops) }
-    lap_start += place_count + stops.size
-  }
-
-  var longest = round.beats() - (times[times.size - 1] - times[0])
-  for i in 1..times.size { longest = max(longest, times[i] - times[i - 1]) }
-  longest
 }
