@@ -93,8 +93,7 @@ pub fn Plan.first_spill(self) -> Spill? {
       // Someone else may be full too, and be milked just in time.
       var scene = copy rehearsal.scene
       if @round.stops(rehearsal.lap).has(scene.ant.place) { _ = scene.milk() }
-      places: List<Place> = scene.aphids.filter(aphid => aphid.is_full()).map(it => it.place)
-      return Spill { beats, lap, places: places.sorted() }
+      return Spill { beats, lap, places: scene.about_to_spill().sorted() }
     }
 
     if next.scene.is_at_nest() { lap += 1 }

@@ -52,6 +52,11 @@ pub fn Scene.herd(self) -> List<Aphid> {
 
 pub fn Scene.drops_held(self) -> Int { @aphids.sum(aphid => aphid.drops()) }
 
+// The places of the aphids who spill if a beat passes now.
+pub fn Scene.about_to_spill(self) -> List<Place> {
+  @aphids.filter(aphid => aphid.is_full()).map(it => it.place)
+}
+
 // The index of the aphid whom a press would milk. The ant milks each just once as she goes by.
 pub fn Scene.within_reach(self) -> Int? {
   claim (result is not none)

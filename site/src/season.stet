@@ -266,7 +266,7 @@ pub fn Season.tick(edit self) -> List<Place> {
   }
 
   if @garden.scene.is_at_nest() { @starts.push(@lap_start()) }
-  spills: List<Place> = @garden.scene.aphids.filter(aphid => aphid.is_full()).map(it => it.place)
+  spills = @garden.scene.about_to_spill()
   @lap.spills.extend(spills)
   _ = @garden.tick()
 
