@@ -231,7 +231,7 @@ It's all in site/src.
 | The rules | aphid, tally, scene (one beat), round (verifying), garden (the three rules) |
 | The game | round_search, plant, diary (noticing a round), season, progress |
 | The player's plan | plan (its edits and its verdict), saved_plan |
-| Only for proofs | promises (whole games), course (why the knots hold) |
+| Only for proofs | promises/ (whole games), course (why the knots hold) |
 | Worked out for the screen | forecast, advice, timetable, geometry, names |
 | State | play, planning, settings, commands, sound, flashes |
 | Views | app, daytime, plan_sheet, evening and the parts that they draw, most with a style sheet beside them |

@@ -1,10 +1,7 @@
 // Which gold knots the player sees.
 import test_tabs { css }
 import ./season { Day, Guide, Season }
-import ./page_helpers {
-  advice_shown, drop_counts, follow_knots, knot_places, make_plan, open_game, open_morning,
-  open_plan, position_of, summary, walk_as_far_as, walk_lap, walk_to,
-}
+import ./page_helpers { advice_shown, drop_counts, follow_knots, knot_places, make_plan, open_game, open_morning, open_plan, position_of, summary, walk_as_far_as, walk_lap, walk_to }
 import ./season_helpers { plan_of, play_lap }
 
 test "the guide goes as soon as the ant strays from it" {

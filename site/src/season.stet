@@ -41,11 +41,11 @@ pub type Season {
   pub readonly lap: Lap = Lap {},
   pub readonly draft: Draft? = none,
   // Whether the player asked to see a round today.
-  was_shown: Bool = false,
+  pub readonly was_shown: Bool = false,
   // The round that she was shown or the plan that she's walking, until a lap differs from it.
   pub readonly route: Route? = none,
   // The start of each lap that can be taken back.
-  starts: List<LapStart> = [],
+  pub readonly starts: List<LapStart> = [],
 }
   // Each morning after the first brings just one aphid.
   claim @garden.scene.aphids.size
@@ -284,7 +284,7 @@ pub fn Season.tick(edit self) -> List<Place> {
   spills
 }
 
-fn Season.lap_start(self) -> LapStart {
+pub fn Season.lap_start(self) -> LapStart {
   proved require @garden.scene.is_at_nest()
 
   LapStart {
@@ -408,32 +408,6 @@ pub fn Season.walk_plan(edit self, plan: Plan) -> Bool {
 
   @route = Route { round: plan.round, lap_count: trial.laps.size }
   true
-}
-
-// Two seasons that differ only in how many drops have been spilled, and so in how many were made.
-pub spec fn is_same_but_for_spills(one: Season, other: Season) -> Bool {
-  one.garden.scene == other.garden.scene
-    and one.garden.known_round == other.garden.known_round
-    and one.garden.tally.collected == other.garden.tally.collected
-    and one.days.size == other.days.size
-    and (every i, day in one.days { day == Day { ..other.days[i], spilled: day.spilled } })
-    and one.is_evening == other.is_evening
-    and one.laps == other.laps
-    and one.lap == other.lap
-    and one.draft == other.draft
-    and one.route == other.route
-    and one.was_shown == other.was_shown
-    and one.starts == other.starts
-}
-
-// The ant has left the nest where she stood in `start`, and hasn't left it again.
-pub spec fn is_a_lap_on(now: Season, start: Season) -> Bool {
-  start.garden.scene.is_at_nest()
-    and now.starts == start.starts + [start.lap_start()]
-    and now.laps.starts_with(start.laps)
-    and now.days == start.days
-    and now.was_shown == start.was_shown
-    and now.garden.known_round == start.garden.known_round
 }
 
 // The season a beat later, if the ant milks when the round says so.

@@ -1,13 +1,13 @@
-// What the page promises a player, stated of the very moves that its handlers make. Nothing here
-// runs in the page. Each function plays a game, and its claims say how that game has to go.
-import ./aphid { Aphid, Place }
-import ./diary { Draft, Lap, offered_draft }
-import ./plan { Plan }
-import ./progress { Progress }
-import ./round { Rehearsal, Round, after, is_dry_after, lists_real_stops, never_spills }
-import ./saved_plan { SavedPlan, todays_plan }
-import ./scene { Ant, Scene }
-import ./season { Guide, Route, Season, followed, is_a_lap_on, is_dawn, is_same_but_for_spills }
+// What's promised to a player who follows the verified round, or the gold knots.
+// Nothing here runs in the page. Each function plays a game with the very moves that the page's
+// handlers make, and its claims say how that game has to go.
+import ../aphid { Place }
+import ../diary { Draft, Lap, offered_draft }
+import ../plan { Plan }
+import ../round { Rehearsal, Round, after, is_dry_after, lists_real_stops, never_spills }
+import ../scene { Scene }
+import ../season { Guide, Route, Season, followed, is_dawn }
+import ./timing { beats_into_lap }
 
 // A player who follows the verified round from dawn goes through just the scenes that its rehearsal
 // did, and so never spills a drop.
@@ -256,187 +256,4 @@ spec fn is_on_draft(season: Season, draft: Draft) -> Bool {
     and season.lap.is_clean()
     and season.lap.stops
       == stops.filter(stop => stop < ant.place or (stop == ant.place and ant.has_milked))
-}
-
-// Whenever the player presses, the ant comes round to her nest again, and the beats that the loom
-// shows for that lap are the beats that it took.
-pub fn time_a_lap(take season: Season, presses: [Bool; 36]) -> (Int, Lap)? {
-  proved require not season.is_evening and season.garden.scene.is_at_nest() and season.lap == Lap {}
-  claim result is some((beats, lap))
-    and beats == lap.beats()
-    and beats == 12 + lap.stops.size + lap.wades
-
-  for beat, is_pressed in presses {
-    invariant not season.is_evening and beat == beats_into_lap(season)
-    invariant season.lap.stops.size + season.lap.wades
-      <= 2 * season.garden.scene.ant.place + season.garden.scene.ant.stay() - 1
-
-    if is_pressed { _ = season.milk() }
-    _ = season.tick()
-    if season.garden.scene.is_at_nest() { return (beat + 1, try season.laps.last()) }
-  }
-
-  none
-}
-
-// The lap's record already counts the ant's whole stay on her place, and some of that is to come.
-spec fn beats_into_lap(season: Season) -> Int {
-  ant = season.garden.scene.ant
-  ant.place + season.lap.stops.size + season.lap.wades - (ant.stay() - 1 - ant.beats_here)
-}
-
-// However much of a lap is walked, and whenever the player presses, taking it back leaves no trace
-// but its spills. This returns the season before it's taken back, and after.
-pub fn walk_and_take_back(start: Season, presses: [Bool]) -> (Season, Season) {
-  proved require not start.is_evening and start.garden.scene.is_at_nest()
-  claim result.0.is_evening
-    or (is_same_but_for_spills(result.1, start)
-      and result.1.days == start.days
-      and result.1.garden.tally.spilled == result.0.garden.tally.spilled)
-
-  var season = copy start
-  _ = season.tick()
-  for is_pressed in presses {
-    invariant season.is_evening or is_a_lap_on(season, start)
-
-    if season.garden.scene.is_at_nest() { break }
-    if is_pressed { _ = season.milk() }
-    _ = season.tick()
-  }
-
-  walked = copy season
-  _ = season.take_back_lap()
-  (walked, season)
-}
-
-// The plan that's offered is the same afterward, whether it was saved or is yesterday's round.
-pub fn plan_after_taking_back(take season: Season, saved: SavedPlan) -> Plan {
-  proved require not season.is_evening
-  claim result == todays_plan(old season, saved)
-
-  _ = season.take_back_lap()
-  todays_plan(season, saved)
-}
-
-pub type Move = milk | beat | take_back
-
-fn moved(take season: Season, move: Move) -> Season {
-  match move {
-    :milk => _ = season.milk()
-    :beat => _ = season.tick()
-    :take_back => _ = season.take_back_lap()
-  }
-
-  season
-}
-
-// The spills of a lap that was taken back change nothing that follows: the same moves bring the
-// same scenes, the same knots and the same end to the day.
-pub fn play_side_by_side(take one: Season, take other: Season, moves: [Move]) -> (Season, Season) {
-  proved require is_same_but_for_spills(one, other)
-  claim is_same_but_for_spills(result.0, result.1) and result.0.guide() == result.1.guide()
-
-  for move in moves {
-    invariant is_same_but_for_spills(one, other)
-
-    one = moved(one, move)
-    other = moved(other, move)
-  }
-
-  (one, other)
-}
-
-// An evening that's saved comes back with the same aphids, counts and cloths, if it comes back.
-pub fn save_and_reload(evening: Season) -> Season? {
-  require evening.is_evening
-  claim if result is some(back) {
-    back.is_evening
-      and back.garden.scene == evening.garden.scene
-      and back.garden.tally == evening.garden.tally
-      and back.days == evening.days
-  }
-
-  var progress = Progress()
-  progress.record(evening)
-  progress.season(evening.plant)
-}
-
-// The length that the evening gives for a round is the time that an ant takes to walk it once.
-pub fn time_a_round(herd: [Aphid], round: Round) -> Int {
-  proved require never_spills(Scene(herd), round) and lists_real_stops(round, herd)
-  claim result == round.beats()
-
-  spec start = Rehearsal { scene: Scene(herd) }
-  var rehearsal = Rehearsal { scene: Scene(herd) }, beats = 0
-  loop {
-    invariant beats >= 0 and rehearsal == after(start, round, beats)
-    invariant is_in_step(rehearsal, round) and beats == beats_into_round(rehearsal, round)
-
-    next = rehearsal.next(round)
-    beats += 1
-    prove next == after(start, round, beats)
-    proof a_beat_is_one_further(rehearsal, next, round)
-    rehearsal = next
-    if rehearsal.lap == 0 and rehearsal.scene.is_at_nest() { return beats }
-  }
-}
-
-// Nothing has held the ant up but the round's own stops.
-spec fn is_in_step(rehearsal: Rehearsal, round: Round) -> Bool {
-  ant = rehearsal.scene.ant
-  rehearsal.lap < round.laps.size
-    and rehearsal.scene.is_clean()
-    and lists_real_stops(round, rehearsal.scene.aphids)
-    and ant.has_milked == (ant.beats_here == 1)
-    and if ant.has_milked { round.laps[rehearsal.lap].has(ant.place) }
-}
-
-// Each place that's behind the ant has taken a beat, and so has each stop.
-spec fn beats_into_round(rehearsal: Rehearsal, round: Round) -> Int {
-  ant = rehearsal.scene.ant
-  round.laps[..rehearsal.lap].sum(stops => 12 + stops.size)
-    + round.laps[rehearsal.lap].count(stop => stop < ant.place)
-    + ant.place
-    + ant.beats_here
-}
-
-proof fn a_beat_is_one_further(now: Rehearsal, next: Rehearsal, round: Round) {
-  require is_in_step(now, round) and next == now.next(round) and not next.has_spilled
-  claim is_in_step(next, round)
-  claim beats_into_round(now, round) + 1
-    == if next.lap == 0 and next.scene.is_at_nest() {
-      round.beats()
-    } else {
-      beats_into_round(next, round)
-    }
-
-  ant = now.scene.ant
-  stops = round.laps[now.lap]
-  a_place_has_one_stop(stops, ant.place)
-  prove now.lap % round.laps.size == now.lap
-  if stops.has(ant.place) and not ant.has_milked {
-    prove now.scene.within_reach() is not none
-    prove next.scene.ant == Ant { ..ant, beats_here: 1, has_milked: true }
-  } else if ant.place < 11 {
-    prove next.scene.ant == Ant { place: ant.place + 1 }
-    prove stops.count(stop => stop < ant.place + 1) == stops.count(stop => stop <= ant.place)
-  } else {
-    prove next.scene.ant == Ant {}
-    prove stops.count(stop => stop <= ant.place) == stops.size
-    prove round.laps[next.lap].count(stop => stop < 0) == 0
-    prove next.lap == if now.lap + 1 == round.laps.size { 0 } else { now.lap + 1 }
-    prove round.laps[..now.lap + 1].sum(lap => 12 + lap.size)
-      == round.laps[..now.lap].sum(lap => 12 + lap.size) + 12 + stops.size
-  }
-}
-
-proof fn a_place_has_one_stop(stops: [Place], place: Place) {
-  require every later in 0..stops.size {
-    every earlier in 0..later { stops[earlier] < stops[later] }
-  }
-
-  claim stops.count(stop => stop <= place)
-    == stops.count(stop => stop < place) + (if stops.has(place) { 1 } else { 0 })
-
-  if stops.size > 0 { a_place_has_one_stop(stops[..stops.size - 1], place) }
 }
