@@ -1,5 +1,8 @@
 import test_tabs { BrowserTab, css, open_tab, wait }
-import ./page_helpers { drop_counts, open_first_visit, open_game, open_saved, open_saved_text, places, wait_beats, walk_lap, walk_laps, walk_to }
+import ./page_helpers {
+  drop_counts, open_first_visit, open_game, open_saved, open_saved_text, places, wait_beats,
+  walk_lap, walk_laps, walk_to,
+}
 import ./season_helpers { first_version_save, played }
 
 with test_tabs

@@ -1,6 +1,9 @@
 import test_tabs { BrowserTab, css, open_blank_tab, role, wait }
 import ./plant { Plant }
-import ./page_helpers { advice_shown, ant_position, beats_left, drop_counts, finished_laps, hold, knot_places, open_game, open_largest_day, open_saved, question, wait_beats, walk_to }
+import ./page_helpers {
+  advice_shown, ant_position, beats_left, drop_counts, finished_laps, hold, knot_places, open_game,
+  open_largest_day, open_saved, question, wait_beats, walk_to,
+}
 import ./season_helpers { played }
 
 with test_tabs

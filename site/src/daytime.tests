@@ -1,5 +1,8 @@
 import test_tabs { css, wait }
-import ./page_helpers { advice_shown, ant_position, beats_left, drop_counts, finished_laps, open_game, open_morning, wait_beats, walk_to }
+import ./page_helpers {
+  advice_shown, ant_position, beats_left, drop_counts, finished_laps, open_game, open_morning,
+  wait_beats, walk_to,
+}
 
 with test_tabs
 

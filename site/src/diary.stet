@@ -1,7 +1,7 @@
 // What the ant has done today, lap by lap, and the round that can be read from it.
 import ./aphid { Place }
 import ./round {
-  Rehearsal, Round, can_keep, clean_lap_beats, lists_real_stops, most_laps_in_round, never_spills,
+  Round, can_keep, clean_lap_beats, lists_real_stops, most_laps_in_round, never_spills,
 }
 import ./scene { Scene }
 
@@ -16,57 +16,32 @@ pub fn Lap.is_clean(self) -> Bool {
   @spills.is_empty() and @wades == 0
 }
 
-// A round that would hold, starting with the next lap, and the laps to go until one is kept.
-pub data Draft { round: Round, laps_to_go: Int }
+// A round that would hold, starting with the next lap, and how many more of its laps it takes to
+// have walked it twice running.
+pub data Draft { round: Round, laps_to_repeat: Int }
 
-// The best draft, with its laps counted to the day's true end. Each lap's knots come from the draft
-// that's best by then, which may be a shorter round, so they're followed ahead to see.
-pub fn offered_draft(laps: [Lap], scene: Scene) -> Draft? {
-  // It changes neither which round is offered, nor when the day ends.
-  claim if best_draft(laps, scene) is some(best) {
-    result is some(draft)
-      and draft.round == best.round
-      and draft.laps_to_go >= 0
-      and (draft.laps_to_go == 0) == (best.laps_to_go == 0)
-  } else {
-    result is none
-  }
-
-  // A lap that follows it leaves just one fewer to go.
-  claim if result is some(draft) and draft.laps_to_go > 0 {
-    lap = Lap { stops: draft.round.stops(0) }
-    home = Rehearsal { scene }.later(draft.round, lap.beats()).scene
-    offered_draft(laps + [lap], home) is some(next) and next.laps_to_go == draft.laps_to_go - 1
-  }
-
-  draft = try best_draft(laps, scene)
-  if draft.laps_to_go == 0 { return draft }
-  lap = Lap { stops: draft.round.stops(0) }
-  home = Rehearsal { scene }.later(draft.round, lap.beats()).scene
-  next = offered_draft(laps + [lap], home) else panic("a round that holds still does a lap later")
-  Draft { ..draft, laps_to_go: 1 + next.laps_to_go }
-}
+pub fn Draft.is_kept(self) -> Bool { @laps_to_repeat == 0 }
 
 // Of the rounds in the latest laps, the one that's nearest to having been walked twice running.
 pub fn best_draft(laps: [Lap], scene: Scene) -> Draft? {
   claim if result is some(draft) {
-    is_sound(draft, laps, scene) and 0 <= draft.laps_to_go and draft.round.laps.size <= 6
+    is_sound(draft, laps, scene) and 0 <= draft.laps_to_repeat and draft.round.laps.size <= 6
   }
 
   // No round of one to six laps is overlooked.
   claim every length in 1..=6 {
-    if has_been_kept(laps, length, scene) { result is some(draft) and draft.laps_to_go == 0 }
+    if has_been_kept(laps, length, scene) { result is some(draft) and draft.laps_to_repeat == 0 }
   }
 
   var best: Draft? = none
   for length in 1..min(most_laps_in_round, laps.size) + 1 {
     // Once a round that has been kept is found, no longer one takes its place.
     invariant every shorter in 1..length {
-      if has_been_kept(laps, shorter, scene) { best is some(draft) and draft.laps_to_go == 0 }
+      if has_been_kept(laps, shorter, scene) { best is some(draft) and draft.laps_to_repeat == 0 }
     }
 
     draft = draft_of_length(laps, length, scene) else continue
-    if best is some(other) and other.laps_to_go <= draft.laps_to_go { continue }
+    if best is some(other) and other.laps_to_repeat <= draft.laps_to_repeat { continue }
     best = draft
   }
 
@@ -81,7 +56,7 @@ spec fn is_sound(draft: Draft, laps: [Lap], scene: Scene) -> Bool {
     and lists_real_stops(draft.round, scene.aphids)
     and 1 <= length <= laps.size
     and laps[laps.size - 1].is_clean()
-    and (draft.laps_to_go != 0
+    and (draft.laps_to_repeat != 0
       or (laps.size >= 2 * length and every i in 0..length {
         first = laps[laps.size - 2 * length + i]
         second = laps[laps.size - length + i]
@@ -102,12 +77,14 @@ spec fn has_been_kept(laps: [Lap], length: Int, scene: Scene) -> Bool {
 fn draft_of_length(laps: [Lap], length: Int, scene: Scene) -> Draft? {
   require 1 <= length <= laps.size
   claim if result is some(draft) { is_sound(draft, laps, scene) }
-  claim if has_been_kept(laps, length, scene) { result is some(draft) and draft.laps_to_go == 0 }
+  claim if has_been_kept(laps, length, scene) {
+    result is some(draft) and draft.laps_to_repeat == 0
+  }
 
   latest = laps[laps.size - length..]
   round = Round { laps: latest.map(lap => lap.stops) }
   if not latest.all(lap => lap.is_clean()) or not can_keep(scene, round) { return none }
-  Draft { round, laps_to_go: length - repeats(laps, length) }
+  Draft { round, laps_to_repeat: length - repeats(laps, length) }
 }
 
 // How many of the latest laps were the same as the lap one round earlier, up to a whole round.

@@ -1,5 +1,7 @@
 import test_tabs { BrowserTab, css, wait }
-import ./page_helpers { advice_shown, open_game, open_saved, open_saved_text, places, wait_beats, walk_lap, walk_laps }
+import ./page_helpers {
+  advice_shown, open_game, open_saved, open_saved_text, places, wait_beats, walk_lap, walk_laps,
+}
 import ./season_helpers { first_version_save, played }
 
 with test_tabs

@@ -1,7 +1,10 @@
 // Which gold knots the player sees.
 import test_tabs { css }
-import ./season { Day, Guide, Season }
-import ./page_helpers { advice_shown, drop_counts, follow_knots, knot_places, make_plan, open_game, open_morning, open_plan, position_of, summary, walk_as_far_as, walk_lap, walk_to }
+import ./season { Day, Season }
+import ./page_helpers {
+  advice_shown, drop_counts, follow_knots, knot_places, make_plan, open_game, open_morning,
+  open_plan, position_of, summary, walk_as_far_as, walk_lap, walk_to,
+}
 import ./season_helpers { plan_of, play_lap }
 
 test "the guide goes as soon as the ant strays from it" {
@@ -13,7 +16,7 @@ test "the guide goes as soon as the ant strays from it" {
   _ = season.tick()
   expect season.guide() is none
   play_lap(edit season, [])
-  expect season.route is none
+  expect season.knots is none
 }
 
 test "a plan and a shown round replace each other, and the help still counts" {

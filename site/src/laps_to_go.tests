@@ -1,12 +1,18 @@
 // The laps that are said to be left while there are gold knots.
 import test_tabs { BrowserTab, css }
 import ./aphid { Place }
+import ./knots { Guide }
 import ./plan { Plan }
 import ./plant { Plant }
 import ./round { Round }
-import ./season { Day, Guide, Season }
-import ./page_helpers { advice_shown, drop_counts, knot_places, make_plan, open_morning, open_plan, walk_lap, walk_laps, walk_to }
-import ./season_helpers { DaysDone, Move, everyone, is_asked, morning, plan_of, play_beat, play_lap, start_over }
+import ./season { Day, Season }
+import ./page_helpers {
+  advice_shown, drop_counts, knot_places, make_plan, open_morning, open_plan, walk_lap, walk_laps,
+  walk_to,
+}
+import ./season_helpers {
+  DaysDone, Move, everyone, is_asked, morning, plan_of, play_beat, play_lap, start_over,
+}
 
 // If there are knots, this milks at just those until the evening. They have to last that long,
 // nothing may spill, and the laps to go have to be right on every beat.

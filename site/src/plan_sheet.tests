@@ -1,6 +1,8 @@
 import test_tabs { BrowserTab, css, wait }
 import ./aphid { Aphid }
-import ./page_helpers { advice_shown, ant_position, is_over, make_plan, open_largest_plan, open_plan, plan_shown }
+import ./page_helpers {
+  advice_shown, ant_position, is_over, make_plan, open_largest_plan, open_plan, plan_shown,
+}
 import ./season_helpers { plan_of }
 
 with test_tabs

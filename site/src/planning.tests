@@ -1,6 +1,9 @@
 // What a plan does to the day, and how it's kept.
 import test_tabs { BrowserTab, css, open_tab, wait }
-import ./page_helpers { advice_shown, ant_position, drop_counts, follow_knots, knot_places, make_plan, open_game, open_plan, open_saved, plan_shown, save_elsewhere, summary, wait_beats, walk_lap, walk_to }
+import ./page_helpers {
+  advice_shown, ant_position, drop_counts, follow_knots, knot_places, make_plan, open_game,
+  open_plan, open_saved, plan_shown, save_elsewhere, summary, wait_beats, walk_lap, walk_to,
+}
 import ./season_helpers { played }
 
 with test_tabs

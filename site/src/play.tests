@@ -2,7 +2,9 @@
 import json
 import test_tabs { BrowserTab, css }
 import ./season { Day }
-import ./page_helpers { drop_counts, open_game, open_morning, open_saved, save_elsewhere, wait_beats, walk_lap }
+import ./page_helpers {
+  drop_counts, open_game, open_morning, open_saved, save_elsewhere, wait_beats, walk_lap,
+}
 import ./season_helpers { played }
 
 with test_tabs

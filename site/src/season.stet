@@ -1,11 +1,10 @@
 // A season on one plant. Each day ends when the player keeps a round, and the next brings a
 // newcomer.
 import ./aphid { Aphid, Place, capacity }
-import ./course {
-  a_beat_keeps_course, has_kept_to, is_on_course, is_record_of, milking_keeps_course,
-}
-import ./diary { Draft, Lap, best_draft, offered_draft }
+import ./course { a_beat_keeps_course, is_on_course, is_record_of, milking_keeps_course }
+import ./diary { Lap, best_draft }
 import ./garden { Garden }
+import ./knots { Guide, Knots, are_next_knots, is_counted, next_knots }
 import ./plan { Plan }
 import ./plant { Plant }
 import ./round { Round, can_keep, lists_real_stops, most_laps_in_round, never_spills }
@@ -18,17 +17,11 @@ const most_saved_drops = 1_000_000_000_000
 // A finished day: the round that was kept, the drops that were lost, and whether the page helped.
 pub data Day { round: Round, spilled: Size, was_shown: Bool }
 
-// A round that's marked out from dawn, and the laps that the day will take if it's followed.
-pub data Route { round: Round, lap_count: Int }
-
 // How things stood as the ant left her nest, with `number` laps behind her.
-type LapStart { number: Size, scene: Scene, collected: Size, draft: Draft?, route: Route? }
+type LapStart { number: Size, scene: Scene, collected: Size, knots: Knots? }
   claim @scene.is_at_nest()
   // Knots that come back can be trusted, just as they could then.
-  claim if @route is some(route) {
-    is_on_course(@scene, [], route.round, @number % route.round.laps.size)
-  }
-  claim if @draft is some(draft) { is_on_course(@scene, [], draft.round, 0) }
+  claim if @knots is some(knots) { is_on_course(@scene, [], knots.round, knots.lap) }
 
 pub type Season {
   pub readonly plant: Plant,
@@ -39,11 +32,9 @@ pub type Season {
   // The laps since dawn or the last rain, and the one that the ant is on.
   pub readonly laps: List<Lap> = [],
   pub readonly lap: Lap = Lap {},
-  pub readonly draft: Draft? = none,
+  pub readonly knots: Knots? = none,
   // Whether the player asked to see a round today.
   pub readonly was_shown: Bool = false,
-  // The round that she was shown or the plan that she's walking, until a lap differs from it.
-  pub readonly route: Route? = none,
   // The start of each lap that can be taken back.
   pub readonly starts: List<LapStart> = [],
 }
@@ -57,11 +48,10 @@ pub type Season {
   claim if @is_evening { @garden.tally.spilled == @days.sum(day => day.spilled) }
   // A round that the player is following holds from where the ant is now.
   claim is_record_of(@lap, @garden.scene)
-  claim if @is_evening { @lap == Lap {} and @draft is none and @route is none }
-  claim if @route is some(route) {
-    is_on_course(@garden.scene, @lap.stops, route.round, @laps.size % route.round.laps.size)
+  claim if @is_evening { @lap == Lap {} and @knots is none }
+  claim if @knots is some(knots) {
+    is_on_course(@garden.scene, @lap.stops, knots.round, knots.lap)
   }
-  claim if @draft is some(draft) { is_on_course(@garden.scene, @lap.stops, draft.round, 0) }
   // By day, there's a start for each lap that the ant has set out on, and for no other.
   claim @starts.size
     == if @is_evening {
@@ -89,12 +79,12 @@ pub spec fn is_dawn(season: Season) -> Bool {
     and season.garden.scene == Scene(season.garden.scene.herd())
     and season.laps.is_empty()
     and season.lap == Lap {}
-    and season.draft is none
+    and (season.knots is not some(knots) or knots.is_chosen)
 }
 
 pub fn Season.new(plant: Plant, seed: Int) -> Season {
   claim result.plant == plant and result.seed == seed and result.days.is_empty()
-  claim is_dawn(result) and result.garden.tally == Tally {} and result.route is none
+  claim is_dawn(result) and result.garden.tally == Tally {} and result.knots is none
 
   var garden = Garden()
   for _ in 0..plant.founders {
@@ -168,11 +158,15 @@ pub fn Season.herd_on(self, day: Size) -> List<Aphid> {
 
 pub fn Season.is_over(self) -> Bool { @days.size == @plant.day_count() }
 
+// The knots, if the player is being shown any.
+pub fn Season.guide(self) -> Guide? { (try @knots).guide(@lap.stops, @garden.scene.ant) }
+
 // Milks the aphid beside the ant, and returns how many drops she gave. It's none if there's nobody
 // to milk.
 pub fn Season.milk(edit self) -> Int? {
   claim @garden.scene.herd() == old @garden.scene.herd()
   claim @garden.scene == (old @garden.scene).milked()
+  claim @garden.tally.spilled == old @garden.tally.spilled
   claim if old @garden.scene.within_reach() is some(index) {
     drops = (old @garden.scene).aphids[index].drops()
     lap = Lap { ..old @lap, stops: @lap.stops }
@@ -186,13 +180,8 @@ pub fn Season.milk(edit self) -> Int? {
   }
 
   if @garden.scene.within_reach() is none { return none }
-  proof if @route is some(route) {
-    milking_keeps_course(@garden.scene, @lap.stops, route.round, @laps.size % route.round.laps.size)
-  }
-
-  // A round that was read from the player's laps stays on course for the same reason.
-  proof if @draft is some(draft) {
-    milking_keeps_course(@garden.scene, @lap.stops, draft.round, 0)
+  proof if @knots is some(knots) {
+    milking_keeps_course(@garden.scene, @lap.stops, knots.round, knots.lap)
   }
 
   @lap.stops.push(@garden.scene.ant.place)
@@ -229,7 +218,7 @@ pub fn Season.tick(edit self) -> List<Place> {
 
   // The day ends just when a lap completes a round that's kept, and that round is the day's.
   claim if not old @is_evening {
-    if next.is_at_nest() and best_draft(@laps, next) is some(draft) and draft.laps_to_go == 0 {
+    if next.is_at_nest() and best_draft(@laps, next) is some(draft) and draft.laps_to_repeat == 0 {
       @is_evening
         and @days.size == old @days.size + 1
         and @days[@days.size - 1].round == draft.round
@@ -239,15 +228,13 @@ pub fn Season.tick(edit self) -> List<Place> {
     }
   }
 
-  // A route lasts until the evening, or the end of a lap that differs from it.
-  claim if old @route is some(route) and not @is_evening {
-    has_strayed = next.is_at_nest() and old @lap.stops != route.round.stops(old @laps.size)
-    @route == if has_strayed { none } else { some(route) }
-  }
-
-  // A round is read from the player's laps as each one ends.
+  // The knots change only as a lap ends.
   claim if not @is_evening {
-    @draft == if next.is_at_nest() { offered_draft(@laps, next) } else { old @draft }
+    if next.is_at_nest() {
+      are_next_knots(@knots, old @knots, @laps, next, best_draft(@laps, next))
+    } else {
+      @knots == old @knots
+    }
   }
 
   // While the knots are shown, nothing spills unless the ant is at one and hasn't milked.
@@ -257,12 +244,8 @@ pub fn Season.tick(edit self) -> List<Place> {
   }
 
   if @is_evening { return [] }
-  proof if @route is some(route) {
-    a_beat_keeps_course(@garden.scene, @lap.stops, route.round, @laps.size % route.round.laps.size)
-  }
-
-  proof if @draft is some(draft) {
-    a_beat_keeps_course(@garden.scene, @lap.stops, draft.round, 0)
+  proof if @knots is some(knots) {
+    a_beat_keeps_course(@garden.scene, @lap.stops, knots.round, knots.lap)
   }
 
   if @garden.scene.is_at_nest() { @starts.push(@lap_start()) }
@@ -277,10 +260,10 @@ pub fn Season.tick(edit self) -> List<Place> {
   if ant.is_wading and ant.beats_here == 0 { @lap.wades += 1 }
   if not @garden.scene.is_at_nest() { return spills }
 
-  if @route is some(route) and @lap.stops != route.round.stops(@laps.size) { @route = none }
   @laps.push(replace(edit @lap, Lap {}))
-  @draft = offered_draft(@laps, @garden.scene)
-  if @draft is some(draft) and draft.laps_to_go == 0 { @finish_day(draft.round) }
+  draft = best_draft(@laps, @garden.scene)
+  @knots = next_knots(@knots.take(), @laps, @garden.scene, draft)
+  if draft is some(best) and best.is_kept() { @finish_day(best.round) }
   spills
 }
 
@@ -291,8 +274,7 @@ pub fn Season.lap_start(self) -> LapStart {
     number: @laps.size,
     scene: @garden.scene,
     collected: @garden.tally.collected,
-    draft: @draft,
-    route: @route,
+    knots: @knots,
   }
 }
 
@@ -302,8 +284,7 @@ fn Season.finish_day(edit self, take round: Round) {
   spilled = @garden.tally.spilled - @days.sum(day => day.spilled)
   @days.push(Day { round, spilled, was_shown: @was_shown })
   @garden.gather()
-  @draft = none
-  @route = none
+  @knots = none
   @starts = []
   @is_evening = true
 }
@@ -329,8 +310,7 @@ pub fn Season.take_back_lap(edit self) -> Bool {
   @garden.go_back(start.scene, start.collected)
   @laps.truncate(start.number)
   @lap = Lap {}
-  @draft = start.draft
-  @route = start.route
+  @knots = start.knots
   true
 }
 
@@ -347,14 +327,13 @@ pub spec fn is_restart(before: Season, now: Season) -> Bool {
 // Starts the day over.
 pub fn Season.rain(edit self) {
   claim if old @is_evening { identical(self, old self) } else { is_restart(old self, self) }
-  claim @was_shown == old @was_shown and @route is none
+  claim @was_shown == old @was_shown and @knots is none
 
   if @is_evening { return }
   @garden.rain()
   @laps = []
   @lap = Lap {}
-  @draft = none
-  @route = none
+  @knots = none
   @starts = []
 }
 
@@ -364,16 +343,12 @@ pub fn Season.show_round(edit self) {
     identical(self, old self)
   } else {
     known = @garden.known_round
-    is_restart(old self, self)
-      and @route == Route { round: known, lap_count: 2 * known.laps.size }
-      and @was_shown
+    is_restart(old self, self) and @knots == Knots.of_known_round(known) and @was_shown
   }
 
   if @is_evening { return }
   @rain()
-
-  // The known round has the fewest laps that will do, so there's no shorter one inside it.
-  @route = Route { round: @garden.known_round, lap_count: 2 * @garden.known_round.laps.size }
+  @knots = Knots.of_known_round(@garden.known_round)
   @was_shown = true
 }
 
@@ -384,14 +359,12 @@ pub fn Season.walk_plan(edit self, plan: Plan) -> Bool {
       and plan.herd == old @garden.scene.herd()
       and never_spills(Scene(plan.herd), plan.round))
   claim if result {
-    is_restart(old self, self) and @route is some(route) and route.round == plan.round
+    is_restart(old self, self)
+      and @knots is some(knots)
+      and (knots.round, knots.lap, knots.is_chosen) == (plan.round, 0, true)
+      and is_counted(knots, @laps, @garden.scene)
   } else {
     identical(self, old self)
-  }
-
-  claim if result and @route is some(route) {
-    dusk = followed(@unguided(), plan.round, 2 * plan.round.beats())
-    dusk.is_evening and route.lap_count == dusk.laps.size
   }
 
   // A plan isn't help, and doesn't make up for any.
@@ -399,45 +372,9 @@ pub fn Season.walk_plan(edit self, plan: Plan) -> Bool {
 
   if @is_evening or plan.herd != @garden.scene.herd() or not plan.holds() { return false }
   @rain()
-
-  // A shorter round inside the plan can end the day early, so the day is played out to see.
-  trial = @following(plan.round, 2 * plan.round.beats())
-  if not trial.is_evening {
-    panic("a round that holds is kept by its second time through")
-  }
-
-  @route = Route { round: plan.round, lap_count: trial.laps.size }
+  @knots = Knots.of_plan(plan)
   true
 }
-
-// The season a beat later, if the ant milks when the round says so.
-pub fn Season.next(self, round: Round) -> Season {
-  var season = copy self
-  if round.stops(@laps.size).has(@garden.scene.ant.place) { _ = season.milk() }
-  _ = season.tick()
-  season
-}
-
-pub spec fn followed(start: Season, round: Round, beats: Int) -> Season {
-  if beats <= 0 { start } else { followed(start, round, beats - 1).next(round) }
-}
-
-// The season after the ant has followed a round for some beats, or until the evening.
-fn Season.following(self, round: Round, beats: Int) -> Season {
-  claim result == followed(self, round, beats)
-
-  var season = self
-  for beat in 0..beats {
-    invariant season == followed(self, round, beat)
-
-    season = season.next(round)
-  }
-
-  season
-}
-
-// The same season, with no round marked out.
-pub fn Season.unguided(self) -> Season { Season { ..self, route: none } }
 
 // Goes on from the evening to the next morning, which brings a newcomer.
 pub fn Season.start_next_day(edit self) {
@@ -447,7 +384,7 @@ pub fn Season.start_next_day(edit self) {
   claim if old @is_evening and not old @is_over() {
     is_dawn(self)
       and @garden.scene.aphids.size == old @garden.scene.aphids.size + 1
-      and @route is none
+      and @knots is none
       and not @was_shown
   } else {
     identical(self, old self)
@@ -458,30 +395,4 @@ pub fn Season.start_next_day(edit self) {
   @laps = []
   @is_evening = false
   @was_shown = false
-}
-
-// The stops that a round asks for on this lap, and how many laps are left until it's kept.
-pub data Guide { stops: List<Place>, laps_to_go: Int }
-
-// The round that the player is following, for as long as this lap has kept to it.
-pub fn Season.guide(self) -> Guide? {
-  claim if result is some(guide) {
-    has_kept_to(guide.stops, @lap.stops, @garden.scene.ant)
-      and if @route is some(route) {
-        guide.stops == route.round.laps[@laps.size % route.round.laps.size]
-      } else {
-        @draft is some(draft) and guide.stops == draft.round.laps[0]
-      }
-  }
-
-  guide = if @route is some(route) {
-    Guide { stops: route.round.stops(@laps.size), laps_to_go: route.lap_count - @laps.size }
-  } else {
-    draft = try @draft
-    Guide { stops: draft.round.stops(0), laps_to_go: draft.laps_to_go }
-  }
-
-  ant = @garden.scene.ant
-  so_far = guide.stops.filter(stop => stop < ant.place or (stop == ant.place and ant.has_milked))
-  if @lap.stops == so_far { guide } else { none }
 }

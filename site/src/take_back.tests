@@ -1,7 +1,11 @@
 // Taking back a lap, as a player does it.
 import test_tabs { BrowserTab, css, wait }
 import ./settings { Pace }
-import ./page_helpers { advice_shown, ant_position, beats_left, drop_counts, finished_laps, follow_knots, hold, is_over, knot_places, make_plan, open_game, open_largest_day, open_morning, open_plan, plan_shown, question, summary, walk_as_far_as, walk_lap, walk_laps, walk_to }
+import ./page_helpers {
+  advice_shown, ant_position, beats_left, drop_counts, finished_laps, follow_knots, hold, is_over,
+  knot_places, make_plan, open_game, open_largest_day, open_morning, open_plan, plan_shown,
+  question, summary, walk_as_far_as, walk_lap, walk_laps, walk_to,
+}
 
 with test_tabs
 

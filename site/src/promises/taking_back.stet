@@ -15,8 +15,7 @@ spec fn is_same_but_for_spills(one: Season, other: Season) -> Bool {
     and one.is_evening == other.is_evening
     and one.laps == other.laps
     and one.lap == other.lap
-    and one.draft == other.draft
-    and one.route == other.route
+    and one.knots == other.knots
     and one.was_shown == other.was_shown
     and one.starts == other.starts
 }
