@@ -3,12 +3,18 @@ import ./aphid { Place }
 import ./round {
   Round, can_keep, clean_lap_beats, lists_real_stops, most_laps_in_round, never_spills,
 }
-import ./scene { Scene }
+import ./scene { Ant, Scene }
 
 // The places where the ant stopped, the places of the aphids who spilled, and how often she waded.
 pub data Lap { stops: List<Place> = [], spills: List<Place> = [], wades: Int = 0 }
 
 pub fn Lap.beats(self) -> Int { clean_lap_beats(@stops) + @wades }
+
+// Adds a beat, in which these aphids spilled and which left the ant like this.
+pub fn Lap.record_beat(edit self, spills: [Place], ant: Ant) {
+  @spills.extend(spills)
+  if ant.is_wading and ant.beats_here == 0 { @wades += 1 }
+}
 
 pub fn Lap.is_clean(self) -> Bool {
   claim result == (@spills.size == 0 and @wades == 0)

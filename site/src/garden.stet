@@ -49,6 +49,8 @@ pub fn Garden.tick(edit self) -> Tally {
   claim @scene == (old @scene).ticked()
   claim @tally == (old @tally).plus(result) and result.collected == 0
   claim result.spilled == capacity * (old @scene.aphids).count(aphid => aphid.is_full())
+  claim @tally.spilled == old @tally.spilled + result.spilled
+  claim @tally.collected == old @tally.collected
 
   change = @scene.tick()
   @tally = @tally.plus(change)

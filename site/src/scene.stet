@@ -54,6 +54,8 @@ pub fn Scene.drops_held(self) -> Int { @aphids.sum(aphid => aphid.drops()) }
 
 // The places of the aphids who spill if a beat passes now.
 pub fn Scene.about_to_spill(self) -> List<Place> {
+  claim result.size == @aphids.count(aphid => aphid.is_full())
+
   @aphids.filter(aphid => aphid.is_full()).map(it => it.place)
 }
 

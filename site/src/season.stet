@@ -1,10 +1,13 @@
 // A season on one plant. Each day ends when the player keeps a round, and the next brings a
 // newcomer.
-import ./aphid { Aphid, Place, capacity }
+import ./aphid { Aphid, Place }
+import ./beat_rules {
+  ends_with_a_kept_round, goes_on, records_the_lap, spares_a_follower, spills_the_full,
+}
 import ./course { a_beat_keeps_course, is_on_course, is_record_of, milking_keeps_course }
 import ./diary { Lap, best_draft }
 import ./garden { Garden }
-import ./knots { Guide, Knots, are_next_knots, is_counted, next_knots }
+import ./knots { Guide, Knots, is_counted, next_knots }
 import ./plan { Plan }
 import ./plant { Plant }
 import ./round { Round, can_keep, lists_real_stops, most_laps_in_round, never_spills }
@@ -190,58 +193,13 @@ pub fn Season.milk(edit self) -> Int? {
 
 // Lets a beat pass, and returns the places of the aphids who spilled in it.
 pub fn Season.tick(edit self) -> List<Place> {
-  spec next = (old @garden.scene).ticked()
   claim @garden.scene.herd() == old @garden.scene.herd()
   claim @garden.known_round == old @garden.known_round
-  claim result == (old @garden.scene.aphids).filter(aphid => aphid.is_full()).map(it => it.place)
-  claim @garden.tally.spilled == old @garden.tally.spilled + capacity * result.size
+  claim spills_the_full(old self, self, result) and spares_a_follower(old self, result)
   claim if old @is_evening { identical(self, old self) }
-  claim if not @is_evening {
-    @garden.scene == next
-      and @garden.tally.collected == old @garden.tally.collected
-      and @days == old @days
-  }
-
-  // The lap is recorded as it was walked, and ends at the nest.
-  claim if not old @is_evening {
-    walked = if next.is_at_nest() { @laps[@laps.size - 1] } else { @lap }
-    steps_in_honeydew = next.ant.place != old @garden.scene.ant.place and next.ant.is_wading
-    walked.stops == old @lap.stops
-      and walked.spills == old @lap.spills + result
-      and walked.wades == old @lap.wades + (if steps_in_honeydew { 1 } else { 0 })
-      and if next.is_at_nest() {
-        @laps == old @laps + [walked] and @lap == Lap {}
-      } else {
-        @laps == old @laps
-      }
-  }
-
-  // The day ends just when a lap completes a round that's kept, and that round is the day's.
-  claim if not old @is_evening {
-    if next.is_at_nest() and best_draft(@laps, next) is some(draft) and draft.laps_to_repeat == 0 {
-      @is_evening
-        and @days.size == old @days.size + 1
-        and @days[@days.size - 1].round == draft.round
-        and @garden.tally.collected == old @garden.tally.collected + next.drops_held()
-    } else {
-      not @is_evening
-    }
-  }
-
-  // The knots change only as a lap ends.
-  claim if not @is_evening {
-    if next.is_at_nest() {
-      are_next_knots(@knots, old @knots, @laps, next, best_draft(@laps, next))
-    } else {
-      @knots == old @knots
-    }
-  }
-
-  // While the knots are shown, nothing spills unless the ant is at one and hasn't milked.
-  claim if old @guide() is some(guide) {
-    ant = old @garden.scene.ant
-    result.is_empty() or (guide.stops.has(ant.place) and not ant.has_milked)
-  }
+  claim if not old @is_evening { records_the_lap(old self, self, result) }
+  claim if not old @is_evening { ends_with_a_kept_round(old self, self) }
+  claim if not @is_evening { goes_on(old self, self) }
 
   if @is_evening { return [] }
   proof if @knots is some(knots) {
@@ -250,14 +208,8 @@ pub fn Season.tick(edit self) -> List<Place> {
 
   if @garden.scene.is_at_nest() { @starts.push(@lap_start()) }
   spills = @garden.scene.about_to_spill()
-  @lap.spills.extend(spills)
   _ = @garden.tick()
-
-  // The garden lost five drops for each aphid who's listed. Saying so makes the proof quicker.
-  prove @garden.tally.spilled == old @garden.tally.spilled + capacity * spills.size
-  prove @garden.tally.collected == old @garden.tally.collected
-  ant = @garden.scene.ant
-  if ant.is_wading and ant.beats_here == 0 { @lap.wades += 1 }
+  @lap.record_beat(spills, @garden.scene.ant)
   if not @garden.scene.is_at_nest() { return spills }
 
   @laps.push(replace(edit @lap, Lap {}))
