@@ -31,6 +31,8 @@ pub type Season {
   pub readonly seed: Int,
   pub readonly garden: Garden,
   pub readonly days: List<Day> = [],
+  // The rest is about today, and its defaults are how a day begins. The rain, the evening and the
+  // morning each go back to those, and name just what they keep.
   pub readonly is_evening: Bool = false,
   // The laps since dawn or the last rain, and the one that the ant is on.
   pub readonly laps: List<Lap> = [],
@@ -119,7 +121,7 @@ pub fn resume(plant: Plant, seed: Int, days: [Day], collected: Size) -> Season? 
     invariant season.plant == plant and season.seed == seed and season.days == days[..done]
     invariant season.is_evening == (done > 0) and if done == 0 { is_dawn(season) }
     invariant season.garden.tally.spilled == season.days.sum(saved => saved.spilled)
-    invariant every_round_holds(season)
+    invariant season.knots is none and every_round_holds(season)
 
     season.start_next_day()
     if day.round.laps.size > most_laps_in_round or not can_keep(season.garden.scene, day.round) {
@@ -236,9 +238,17 @@ fn Season.finish_day(edit self, take round: Round) {
   spilled = @garden.tally.spilled - @days.sum(day => day.spilled)
   @days.push(Day { round, spilled, was_shown: @was_shown })
   @garden.gather()
-  @knots = none
-  @starts = []
-  @is_evening = true
+
+  // The laps stay until the morning, as the record of how the round was kept. The help is in `days`
+  // now, and an evening has no knots to follow or lap to take back.
+  self = Season {
+    plant: @plant,
+    seed: @seed,
+    garden: @garden,
+    days: @days,
+    is_evening: true,
+    laps: @laps,
+  }
 }
 
 // Goes back to the start of the lap that the ant is on, or from her nest to the start of the one
@@ -283,10 +293,9 @@ pub fn Season.rain(edit self) {
 
   if @is_evening { return }
   @garden.rain()
-  @laps = []
-  @lap = Lap {}
-  @knots = none
-  @starts = []
+
+  // It's still the same day, so any help that was given still counts.
+  self = Season { plant: @plant, seed: @seed, garden: @garden, days: @days, was_shown: @was_shown }
 }
 
 // Starts the day over, with the round that was verified for this herd as a guide.
@@ -344,7 +353,5 @@ pub fn Season.start_next_day(edit self) {
 
   if not @is_evening or @is_over() { return }
   if not @plant.bring_aphid(edit @garden, @seed) { panic("a plant has room for all of its herd") }
-  @laps = []
-  @is_evening = false
-  @was_shown = false
+  self = Season { plant: @plant, seed: @seed, garden: @garden, days: @days }
 }
