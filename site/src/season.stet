@@ -1,5 +1,7 @@
 // A season on one plant. Each day ends when the player keeps a round, and the next brings a
 // newcomer.
+part resume
+
 import ./aphid { Aphid, Place }
 import ./beat_rules {
   ends_with_a_kept_round, goes_on, records_the_lap, spares_a_follower, spills_the_full,
@@ -13,9 +15,6 @@ import ./plant { Plant }
 import ./round { Round, can_keep, lists_real_stops, most_laps_in_round, never_spills }
 import ./scene { Scene }
 import ./tally { Tally }
-
-// Nobody could make this many drops. A save that has more might leave no room to go on counting.
-const most_saved_drops = 1_000_000_000_000
 
 // A finished day: the round that was kept, the drops that were lost, and whether the page helped.
 pub data Day { round: Round, spilled: Size, was_shown: Bool }
@@ -97,55 +96,6 @@ pub fn Season.new(plant: Plant, seed: Int) -> Season {
   }
 
   Season { plant, seed, garden }
-}
-
-// The season on the evening of the last of these days. It's none if a day's round wouldn't hold.
-pub fn resume(plant: Plant, seed: Int, days: [Day], collected: Size) -> Season? {
-  claim if result is some(season) {
-    season.plant == plant
-      and season.seed == seed
-      and season.days == days
-      and if days.is_empty() {
-        is_dawn(season) and season.garden.tally == Tally {}
-      } else {
-        season.is_evening and season.garden.tally.collected == collected
-      }
-  }
-
-  // Every cloth shows a round that holds for the herd of its day.
-  claim if result is some(season) { every_round_holds(season) }
-
-  if days.size > plant.day_count() { return none }
-  var season = Season(plant, seed)
-  for done, day in days {
-    invariant season.plant == plant and season.seed == seed and season.days == days[..done]
-    invariant season.is_evening == (done > 0) and if done == 0 { is_dawn(season) }
-    invariant season.garden.tally.spilled == season.days.sum(saved => saved.spilled)
-    invariant season.knots is none and every_round_holds(season)
-
-    season.start_next_day()
-    if day.round.laps.size > most_laps_in_round or not can_keep(season.garden.scene, day.round) {
-      return none
-    }
-
-    season.garden.carry_over(0, day.spilled)
-    season.days.push(day)
-    season.is_evening = true
-  }
-
-  // Before the first evening there's nothing to keep, though the first version could save a count.
-  if days.is_empty() { return season }
-  season.garden.carry_over(collected, 0)
-  if season.garden.tally.made > most_saved_drops { return none }
-  season
-}
-
-// Each day's round has real stops, and from dawn it never lets that day's herd spill.
-pub spec fn every_round_holds(season: Season) -> Bool {
-  every number, day in season.days {
-    herd = season.garden.scene.herd()[..season.plant.founders + number]
-    never_spills(Scene(herd), day.round) and lists_real_stops(day.round, herd)
-  }
 }
 
 // Whether the ant has left her nest since dawn or the last rain.
