@@ -65,16 +65,6 @@ pub fn plan_after_taking_back(take season: Season, saved: SavedPlan) -> Plan {
 
 pub type Move = milk | beat | take_back
 
-fn moved(take season: Season, move: Move) -> Season {
-  match move {
-    :milk => _ = season.milk()
-    :beat => _ = season.tick()
-    :take_back => _ = season.take_back_lap()
-  }
-
-  season
-}
-
 // The spills of a lap that was taken back change nothing that follows: the same moves bring the
 // same scenes, the same knots and the same end to the day.
 pub fn play_side_by_side(take one: Season, take other: Season, moves: [Move]) -> (Season, Season) {
@@ -84,9 +74,37 @@ pub fn play_side_by_side(take one: Season, take other: Season, moves: [Move]) ->
   for move in moves {
     invariant is_same_but_for_spills(one, other)
 
-    one = moved(one, move)
-    other = moved(other, move)
+    match move {
+      :milk => milk_both(edit one, edit other)
+      :beat => tick_both(edit one, edit other)
+      :take_back => take_back_both(edit one, edit other)
+    }
   }
 
   (one, other)
+}
+
+// Each kind of move is proved by itself, which keeps the search short.
+fn milk_both(edit one: Season, edit other: Season) {
+  proved require is_same_but_for_spills(one, other)
+  claim is_same_but_for_spills(one, other)
+
+  _ = one.milk()
+  _ = other.milk()
+}
+
+fn tick_both(edit one: Season, edit other: Season) {
+  proved require is_same_but_for_spills(one, other)
+  claim is_same_but_for_spills(one, other)
+
+  _ = one.tick()
+  _ = other.tick()
+}
+
+fn take_back_both(edit one: Season, edit other: Season) {
+  proved require is_same_but_for_spills(one, other)
+  claim is_same_but_for_spills(one, other)
+
+  _ = one.take_back_lap()
+  _ = other.take_back_lap()
 }
