@@ -1,6 +1,7 @@
 // What the keys do.
 import widgets/shortcuts { Command }
 import ./play
+import ./presses { is_for_a_button }
 
 pub type Move = press | pass | pause | take_back
 
@@ -25,11 +26,4 @@ pub fn hear(event: KeyEvent) {
     :pause => play.pause()
     :take_back => play.take_back_lap()
   }
-}
-
-// While the ant moves, Space milks wherever the focus is. While she stands still, it's left to any
-// button but the main one. A repeat isn't, or a key that was held as she stopped would count twice.
-fn is_for_a_button(event: KeyEvent) -> Bool {
-  if event.key != " " or event.repeat or play.is_moving { return false }
-  Window.find("button:not(#press):not([role=tab])", "").any(((_, has_focus)) => has_focus)
 }

@@ -1,25 +1,21 @@
 // The buttons of the daytime screen.
 import icons { Icon }
 import ./play
+import ./presses { counts, main_button_id, walk_or_milk }
 import ./settings { Pace }
 
 // The focus goes back to the main button after each of the others, ready for the next press.
-pub fn focus_main_button() { Window.focus("press") }
+pub fn focus_main_button() { Window.focus(main_button_id) }
 
 pub view MainButtons() {
   <div class="buttons">
-    // Timing matters, so this acts as it goes down. A click with no count comes from a keyboard.
-    // A double click that closes the plan can end here, and only `mousedown` can tell that it's
-    // one.
     <button
-      id="press"
+      id={main_button_id}
       class="honey"
       autofocus
-      on.pointerdown={if play.is_walking and event.button == 0 { play.press() }}
-      on.mousedown={
-        if not play.is_walking and event.button == 0 and event.click_count == 1 { play.press() }
-      }
-      on.click={if event.click_count == 0 { play.press() }}
+      on.pointerdown={walk_or_milk(:main_button, :pointer_down, event)}
+      on.mousedown={walk_or_milk(:main_button, :mouse_down, event)}
+      on.click={walk_or_milk(:main_button, :click, event)}
     >
       if play.is_walking { "Milk" } else { "Walk" }
     </button>
@@ -65,9 +61,8 @@ pub view PlanButton() {
 }
 
 pub view Options() {
-  // A double click on the evening's button can land here, and mustn't count as asking for help.
   fn start_over(event: PointerEvent, with_guide: Bool) {
-    if event.click_count > 1 { return }
+    if not counts(:restart_button, :click, event) { return }
     if with_guide { play.show_round() } else { play.rain() }
     focus_main_button()
   }

@@ -8,20 +8,19 @@ import ./loom { Loom }
 import ./picture { Picture }
 import ./plan_sheet { PlanSheet }
 import ./play
+import ./presses { walk_or_milk }
 
 pub view Daytime() {
   // On a phone, the way here may have been at the foot of a tall cloth.
   task show_garden { Window.scroll("html", 0, 0) }
 
   <div class="daytime">
-    // Milking can't wait for a click. Setting out does, so that a finger can scroll past the
-    // picture.
     <div
       class="stage"
       class.walking={play.is_walking}
       role="presentation"
-      on.pointerdown={if play.is_walking and event.button == 0 { play.press() }}
-      on.click={if not play.is_walking { play.press() }}
+      on.pointerdown={walk_or_milk(:garden, :pointer_down, event)}
+      on.click={walk_or_milk(:garden, :click, event)}
     >
       <Picture season={play.season} pose={play.pose} fraction={play.fraction}>
         if play.is_walking {
