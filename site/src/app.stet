@@ -4,7 +4,7 @@ import widgets/dialog
 import widgets/tabs
 import widgets/toasts
 import ./commands
-import ./controls { focus_main_button }
+import ./controls { SideButton, focus_main_button }
 import ./daytime { Daytime }
 import ./evening { Evening }
 import ./help { Help }
@@ -62,14 +62,11 @@ view Page() {
 }
 
 view SoundButton() {
-  <button
+  <SideButton
     class="ghost icon"
     aria-label={if settings.has_sound { "Mute" } else { "Unmute" }}
-    on.click={
-      settings.set_sound(not settings.has_sound)
-      focus_main_button()
-    }
+    on.press={settings.set_sound(not settings.has_sound)}
   >
     <Icon name={if settings.has_sound { icons.volume_2 } else { icons.volume_x }}/>
-  </button>
+  </SideButton>
 }

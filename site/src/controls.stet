@@ -1,11 +1,28 @@
 // The buttons of the daytime screen.
 import icons { Icon }
 import ./play
-import ./presses { counts, main_button_id, walk_or_milk }
+import ./presses { Control, counts, main_button_id, walk_or_milk }
 import ./settings { Pace }
 
-// The focus goes back to the main button after each of the others, ready for the next press.
-pub fn focus_main_button() { Window.focus(main_button_id) }
+// The focus goes back to the main button after any other, and when a dialog closes, ready for the
+// next press. The evening has no main button, so there it's left where it is.
+pub fn focus_main_button() {
+  if not play.season.is_evening { Window.focus(main_button_id) }
+}
+
+// A button that does its job, and hands the focus back.
+pub view SideButton(on.press, children: view(), control: Control = :other_button, ...button) {
+  <button
+    ...
+    on.click={
+      if not counts(control, :click, event) { return }
+      on.press()
+      focus_main_button()
+    }
+  >
+    children()
+  </button>
+}
 
 pub view MainButtons() {
   <div class="buttons">
@@ -20,37 +37,20 @@ pub view MainButtons() {
       if play.is_walking { "Milk" } else { "Walk" }
     </button>
     if settings.pace == :patient {
-      <button
-        class="pass"
-        disabled={not play.is_walking}
-        on.click={
-          play.pass()
-          focus_main_button()
-        }
-      >
+      <SideButton class="pass" disabled={not play.is_walking} on.press={play.pass()}>
         "Pass"
-      </button>
+      </SideButton>
     }
-    <button
-      aria-label="Pause"
-      disabled={not play.is_walking}
-      on.click={
-        play.pause()
-        focus_main_button()
-      }
-    >
+    <SideButton aria-label="Pause" disabled={not play.is_walking} on.press={play.pause()}>
       <Icon name={icons.pause}/>
-    </button>
-    <button
+    </SideButton>
+    <SideButton
       class="take-back"
       disabled={not play.season.has_set_out()}
-      on.click={
-        play.take_back_lap()
-        focus_main_button()
-      }
+      on.press={play.take_back_lap()}
     >
       <Icon name={icons.undo_2}/>"Take back a lap"
-    </button>
+    </SideButton>
   </div>
 }
 
@@ -61,32 +61,20 @@ pub view PlanButton() {
 }
 
 pub view Options() {
-  fn start_over(event: PointerEvent, with_guide: Bool) {
-    if not counts(:restart_button, :click, event) { return }
-    if with_guide { play.show_round() } else { play.rain() }
-    focus_main_button()
-  }
-
   <div class="options">
     <div class="segmented" role="group" aria-label="Pace">
       for pace in Pace.all {
-        <button
-          aria-pressed={settings.pace == pace}
-          on.click={
-            settings.set_pace(pace)
-            focus_main_button()
-          }
-        >
+        <SideButton aria-pressed={settings.pace == pace} on.press={settings.set_pace(pace)}>
           {pace.title}
-        </button>
+        </SideButton>
       }
     </div>
-    <button on.click={start_over(event, false)}>
+    <SideButton control={:restart_button} on.press={play.rain()}>
       <Icon name={icons.cloud_rain}/>"Call the rain"
-    </button>
-    <button on.click={start_over(event, true)}>
+    </SideButton>
+    <SideButton control={:restart_button} on.press={play.show_round()}>
       <Icon name={icons.lightbulb}/>"Show me a round"
-    </button>
+    </SideButton>
     <small>"Either starts the day over on clean stems, and spills what the aphids hold."</small>
   </div>
 }

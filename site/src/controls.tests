@@ -244,6 +244,14 @@ test "P, the help and leaving the window all pause the game" {
   expect tab.is_focused("Walk") and ant_position(tab) < 0.5
 }
 
+test "by day, each of the other buttons hands the focus back to the main one" {
+  tab = open_waiting()
+  tab.click(
+    each("Pass", "Pause", "Take back a lap", "Slow", "Call the rain", "Show me a round", "Unmute")
+  )
+  expect tab.is_focused(css("#press"))
+}
+
 test "in the evening, the focus stays with the sound's button and with the help's" {
   tab = open_saved(played(:bean, 1))
   tab.click("Unmute")

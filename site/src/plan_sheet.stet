@@ -48,7 +48,7 @@ pub view PlanSheet() {
         disabled={not @plan.holds()}
         on.click={
           play.walk_plan(@plan)
-          focus_main_button()
+          close()
         }
       >
         "Walk this plan"
