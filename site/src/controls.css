@@ -10,8 +10,3 @@
 .options small { width: 100%; text-align: center; font-size: 0.75rem }
 .segmented { display: flex; flex-wrap: wrap; width: 100% }
 .segmented button { flex: 1 1 auto; padding-inline: 0.25rem }
-
-/* On a phone, either way up, the buttons come straight after the picture. */
-@media (max-width: 52rem), (orientation: landscape) and (max-height: 30rem) {
-  .buttons { order: -2 }
-}
