@@ -1,11 +1,35 @@
 import test_tabs { BrowserTab, css, open_tab, wait }
 import ./page_helpers {
-  drop_counts, open_first_visit, open_game, open_saved, open_saved_text, places, wait_beats,
-  walk_lap, walk_laps, walk_to,
+  drop_counts, knot_places, open_first_visit, open_game, open_saved, open_saved_text, places,
+  question, summary, wait_beats, walk_lap, walk_laps, walk_to,
 }
 import ./season_helpers { first_version_save, played }
 
 with test_tabs
+
+test "README.md's first day goes as it's shown, on a first visit" {
+  tab = open_first_visit()
+  expect tab.texts(css(".thread-row .name")) == ["Pip", "Moss"]
+  tab.click("Wait for me")
+  tab.press("space")
+  for lap in 1..=2 {
+    for name in ["Pip", "Moss"] {
+      wait(10s)
+      expect question(tab).starts_with(name)
+      if name == "Pip" {
+        expect knot_places(tab) == if lap == 1 { [] } else { places(tab) }
+      }
+
+      tab.press("space")
+    }
+  }
+
+  wait(10s)
+  expect summary(tab)
+    == "It repeats after 1 lap and 14 beats. You found it yourself, and never spilled a drop."
+  tab.click("Morning: meet Fern")
+  expect tab.texts(css(".news h2")) == ["Day 2 of 4"]
+}
 
 test "a reload keeps the herd, and goes back to the latest evening" {
   tab = open_first_visit()
