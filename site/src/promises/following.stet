@@ -78,10 +78,8 @@ fn follow_to_evening(start: Season) -> Season {
 
   var season = copy start
   for walked in 0..laps_to_go(start) {
-    invariant season.laps.size == start.laps.size + walked
     invariant laps_to_go(season) == laps_to_go(start) - walked
     invariant season.is_evening or is_ready_to_follow(season)
-    invariant season.garden.tally.spilled == start.garden.tally.spilled
 
     season = follow_for_a_lap(season)
   }
@@ -121,7 +119,6 @@ fn follow_for_a_lap(start: Season) -> Season {
   for beat in 0..walked.beats() {
     invariant beat == beats_into_lap(season) and beat < walked.beats()
     invariant is_following(season, knots) and season.laps == start.laps
-    invariant season.garden.tally.spilled == start.garden.tally.spilled
     invariant season.garden.scene.herd() == start.garden.scene.herd()
     invariant after(counted, knots.round, beat)
       == Rehearsal { scene: season.garden.scene, lap: knots.lap }

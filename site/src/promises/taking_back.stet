@@ -72,6 +72,7 @@ pub fn play_side_by_side(take one: Season, take other: Season, moves: [Move]) ->
   claim is_same_but_for_spills(result.0, result.1) and result.0.guide() == result.1.guide()
 
   for move in moves {
+    // No single move can set them apart, so no run of moves can.
     invariant is_same_but_for_spills(one, other)
 
     match move {
